@@ -1,0 +1,43 @@
+// Members' names. A name identifies a pledge, and is part of the name of its notice's file.
+import unicode
+
+// Linux allows 255 bytes in a file's name, and "notice-" and ".txt" take 11 of them.
+const max_name_bytes = 244
+
+pub type Name = Text where is_name(it), "isn't a member's name"
+
+// This is tested on saved names too, so it doesn't depend on a version of Unicode.
+fn is_name(text: Str) -> Bool {
+  1 <= text.size <= max_name_bytes
+    and text.bytes.all(byte => byte >= ' ' and byte != '/' and byte != '=')
+}
+
+// Returns the name that someone typed, in the one spelling that the program keeps. Case, spacing
+// and the way that an accent was typed make no difference, so "Ama" can withdraw what "ama"
+// pledged.
+pub fn parse(typed: Str) -> Name? {
+  key = unicode.name_key(unicode.words(typed).join(" "))
+  if key.chars.any(char => not is_visible(char)) { return none }
+  Name.of(key)
+}
+
+// An invisible character would let two different names look the same.
+fn is_visible(char: Char) -> Bool {
+  unicode.is_printable(char) and not unicode.is_default_ignorable(char)
+}
+
+test "one person has one name, however it's typed" {
+  expect parse("  Ama   MENSAH ") == "ama mensah"
+  expect parse("Ade\u{301}") == "ad\u{e9}"
+  expect parse("N'Golo") == "n'golo"
+  expect parse("a".repeat(244)) is not none
+}
+
+test "a name can't be blank, hide characters or lead to another folder" {
+  expect parse(each("", "  ", "../ama", "ama=5", "a\u{1b}b", "a\u{200b}b", "a\u{0}b")) is none
+  expect parse("a".repeat(245)) is none
+}
+
+test "a name that's shown can be typed back" (typed: Text) {
+  if parse(typed) is some(name) { expect parse(name) == name }
+}

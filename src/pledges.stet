@@ -1,0 +1,31 @@
+// What a member promises, and on what conditions.
+import ./money { Amount }
+import ./names { Name }
+
+// Adding people to a group never makes one of these false. The search depends on that, so a
+// condition such as "unless my brother gives" can't be added here.
+pub type Condition =
+  // That member is in the group, with that much if it's set.
+  | gives(name: Name, at_least: Amount?)
+  | total(at_least: Amount)  // The group gives this much, counting the pledge itself.
+
+// `account` is the Linux user who made the pledge.
+pub data Pledge { amount: Amount, conditions: List<Condition> = [], account: Int = 0 }
+
+// A member has one pledge at most, so nobody can be counted twice.
+pub type Pledges = Map<Name, Pledge>
+
+// Some of the members, whose pledges count together.
+pub type Group = Set<Name>
+
+pub fn Condition.describe(self) -> Text {
+  match self {
+    :gives(name, none) => "{name} gives"
+    :gives(name, some(least)) => "{name} gives at least {money.show(least)}"
+    :total(least) => "the total reaches {money.show(least)}"
+  }
+}
+
+expect Condition.gives("kofi", none).describe() == "kofi gives"
+expect Condition.gives("kofi", 50).describe() == "kofi gives at least 50.00"
+expect Condition.total(1000).describe() == "the total reaches 1,000.00"
