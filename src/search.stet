@@ -1,0 +1,85 @@
+// Finds the largest group whose pledges all support each other.
+//
+// It starts from everyone and sets aside pledges with an unmet condition until there are none.
+// Building a group up from the unconditional pledges would miss people who depend only on each
+// other.
+import ./money { Amount, Total }
+import ./names { Name }
+import ./pledges { Condition, Group, Pledges }
+
+// What the group gives together.
+pub fn total_of(pledges: Pledges, group: Group) -> Total {
+  var total: Total = 0
+  for name, pledge in pledges {
+    if group.has(name) { total += pledge.amount.units }
+  }
+
+  total
+}
+
+// Returns whether the condition is met by a group that gives `total`.
+pub fn is_met(condition: Condition, pledges: Pledges, group: Group, total: Total) -> Bool {
+  match condition {
+    :gives(name, at_least) => {
+      pledge = pledges.get(name) else return false
+      if at_least is some(least) and pledge.amount < least { return false }
+      group.has(name)
+    }
+    :total(least) => total >= least.units
+  }
+}
+
+// Returns whether this member has a pledge, and a group that gives `total` meets its conditions.
+pub fn is_supported(name: Name, pledges: Pledges, group: Group, total: Total) -> Bool {
+  pledge = pledges.get(name) else return false
+  pledge.conditions.all(condition => is_met(condition, pledges, group, total))
+}
+
+pub fn largest_group(pledges: Pledges) -> Group {
+  var group = Set.of(pledges.keys())
+  var total = total_of(pledges, group)
+  var dependents = Dependents.of(pledges)
+
+  // `dependents` only says whom to look at next, so that a long chain takes one round and not one
+  // for each link. The answer doesn't rely on it, since the last round looks at everyone.
+  loop {
+    var doubtful = group.keys().filter(name => not is_supported(name, pledges, group, total))
+    if doubtful.is_empty() { return group }
+
+    while doubtful.pop() is some(name) {
+      if not group.has(name) or is_supported(name, pledges, group, total) { continue }
+      group.swap_remove(name)
+      total -= pledges[name].amount.units
+      doubtful.append(dependents.let_down_by(name, total))
+    }
+  }
+}
+
+// Who is waiting for what. `on_total` is sorted, with the highest target last.
+type Dependents { on_member: Map<Name, List<Name>>, on_total: List<(Amount, Name)> }
+
+fn Dependents.of(pledges: Pledges) -> Dependents {
+  var on_member = Map<Name, List<Name>>(), on_total = List<(Amount, Name)>()
+  for name, pledge in pledges {
+    for condition in pledge.conditions {
+      match condition {
+        :gives(other, _) => on_member.get_or_insert(other, []).push(name)
+        :total(least) => on_total.push((least, name))
+      }
+    }
+  }
+
+  on_total.sort_by(((least, _)) => least)
+  Dependents { on_member, on_total }
+}
+
+// Returns the members who lose their support when `name` is set aside, leaving `total`.
+fn Dependents.let_down_by(edit self, name: Name, total: Total) -> List<Name> {
+  var let_down = @on_member.swap_remove(name) else []
+  while @on_total.last() is some((least, member)) and least.units > total {
+    let_down.push(member)
+    _ = @on_total.pop()
+  }
+
+  let_down
+}
