@@ -18,6 +18,11 @@ pub type Pledges = Map<Name, Pledge>
 // Some of the members, whose pledges count together.
 pub type Group = Set<Name>
 
+// Returns whether one of the conditions is about this member.
+pub fn Pledge.names(self, member: Name) -> Bool {
+  @conditions.any(condition => condition is :gives(name, _) and name == member)
+}
+
 pub fn Condition.describe(self) -> Text {
   match self {
     :gives(name, none) => "{name} gives"

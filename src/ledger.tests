@@ -1,0 +1,89 @@
+import ./model { Offer, Person, Target }
+import ./pledges { Condition }
+
+fn Ledger.ask(edit self, name: Name, request: Request) { @apply(name, request, Moment.epoch()) }
+
+fn offer(amount: Amount, conditions: [Condition] = []) -> Pledge { Pledge { amount, conditions } }
+
+// Ama and Kofi are sealed, and Esi was set aside.
+fn funded() -> Ledger {
+  var ledger = Ledger.new("Well", 100)
+  ledger.ask("esi", :add(offer(500, [:gives("yaw", none)])))
+  ledger.ask("ama", :add(offer(60, [:gives("kofi", none)])))
+  ledger.ask("kofi", :add(offer(40, [:gives("ama", none)])))
+  ledger
+}
+
+test "the group is sealed when it reaches the goal, and not a cent before" {
+  var ledger = Ledger.new("Well", 100)
+  ledger.ask("ama", :add(offer(99.99)))
+  expect ledger.seal is none
+  ledger.ask("ama", :change(offer(100)))
+  expect ledger.binds("ama")
+}
+
+test "a pledge that was set aside isn't sealed" {
+  expect funded().seal?.group == Set.of<Name>(["ama", "kofi"])
+}
+
+test "a withdrawn pledge isn't counted, and a change doesn't bring it back" {
+  var ledger = Ledger.new("Well", 100)
+  ledger.ask("ama", :add(offer(60)))
+  ledger.ask("ama", :withdraw(0))
+  expect ledger.ask("ama", :change(offer(70))) fails :no_pledge
+  expect ledger.ask("ama", :withdraw(0)) fails :no_pledge
+  ledger.ask("kofi", :add(offer(40)))
+  expect ledger.seal is none
+}
+
+test "a pledge isn't replaced by accident, or from another account" {
+  var ledger = Ledger.new("Well", 100)
+  ledger.ask("ama", :add(offer(60)))
+  ledger.ask("ama", :add(offer(60)))
+  expect ledger.ask("ama", :add(offer(70))) fails :already_pledged
+  expect ledger.ask("ama", :change(offer(70, [:gives("ama", none)]))) fails :depends_on_self
+  expect ledger.ask("ama", :change(Pledge { amount: 70, account: 7 })) fails :other_account
+  expect ledger.ask("ama", :withdraw(7)) fails :other_account
+  expect ledger.pledges.values() == [offer(60)]
+}
+
+test "after the seal, nothing changes" {
+  var ledger = funded()
+  expect ledger.ask("ama", :withdraw(0)) fails :sealed
+  expect ledger.ask("ama", :change(offer(1))) fails :sealed
+  expect ledger.ask("esi", :change(offer(500))) fails :closed
+  expect ledger.ask("yaw", :add(offer(1))) fails :closed
+
+  // These ask for what's already so.
+  ledger.ask("kofi", :add(offer(40, [:gives("ama", none)])))
+  ledger.ask("esi", :withdraw(0))
+  expect ledger == funded()
+}
+
+type Step = add(Offer) | change(Offer) | withdraw(Person)
+
+test "any run of requests ends as the model says" (goal: Target, steps: List<Step>) {
+  var ledger = Ledger.new("Well", model.whole(goal))
+  var standing = Pledges(), sealed: Group? = none
+  for step in steps {
+    (name, request) = match step {
+      :add(new) => (new.person.member(), Request.add(new.pledge()))
+      :change(new) => (new.person.member(), Request.change(new.pledge()))
+      :withdraw(person) => (person.member(), Request.withdraw(0))
+    }
+
+    ledger.ask(name, request) catch _ {}  // The model decides for itself what takes effect.
+    if sealed is none {
+      match request {
+        :add(new) => if not standing.has(name) and not new.names(name) { standing[name] = new }
+        :change(new) => if standing.has(name) and not new.names(name) { standing[name] = new }
+        :withdraw(_) => _ = standing.swap_remove(name)
+      }
+
+      best = model.best_group(standing)
+      if model.cents_from(standing, best.keys()) >= goal * 100 { sealed = best }
+    }
+
+    expect ledger.pledges == standing and ledger.seal?.group == sealed
+  }
+}
