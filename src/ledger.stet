@@ -1,5 +1,6 @@
 // A project and its pledges. Every change searches for a group, and seals it if it funds the
 // project.
+import json { Json }
 import ./money { Amount }
 import ./names { Name }
 import ./pledges { Group, Pledge, Pledges }
@@ -19,6 +20,8 @@ pub type Ledger {
   pub readonly pledges: Pledges,
   pub readonly seal: Seal?,
 }
+
+pub Ledger is Json { is_saved = true }
 
 // What a member asks for.
 pub type Request = add(Pledge) | change(Pledge) | withdraw(account: Int)

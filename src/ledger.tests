@@ -3,7 +3,9 @@ import ./pledges { Condition }
 
 fn Ledger.ask(edit self, name: Name, request: Request) { @apply(name, request, Moment.epoch()) }
 
-fn offer(amount: Amount, conditions: [Condition] = []) -> Pledge { Pledge { amount, conditions } }
+fn offer(amount: Amount, conditions: [Condition] = []) -> Pledge {
+  Pledge { amount, conditions, account: 0 }
+}
 
 // Ama and Kofi are sealed, and Esi was set aside.
 fn funded() -> Ledger {
@@ -42,7 +44,7 @@ test "a pledge isn't replaced by accident, or from another account" {
   ledger.ask("ama", :add(offer(60)))
   expect ledger.ask("ama", :add(offer(70))) fails :already_pledged
   expect ledger.ask("ama", :change(offer(70, [:gives("ama", none)]))) fails :depends_on_self
-  expect ledger.ask("ama", :change(Pledge { amount: 70, account: 7 })) fails :other_account
+  expect ledger.ask("ama", :change(Pledge { ..offer(70), account: 7 })) fails :other_account
   expect ledger.ask("ama", :withdraw(7)) fails :other_account
   expect ledger.pledges.values() == [offer(60)]
 }

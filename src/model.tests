@@ -26,7 +26,7 @@ pub fn Offer.pledge(self) -> Pledge {
     }
   }
 
-  Pledge { amount: whole(@amount), conditions }
+  Pledge { amount: whole(@amount), conditions, account: 0 }
 }
 
 pub fn cents_from(pledges: Pledges, members: [Name]) -> Int {

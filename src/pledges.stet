@@ -10,7 +10,7 @@ pub type Condition =
   | total(at_least: Amount)  // The group gives this much, counting the pledge itself.
 
 // `account` is the Linux user who made the pledge.
-pub data Pledge { amount: Amount, conditions: List<Condition> = [], account: Int = 0 }
+pub data Pledge { amount: Amount, conditions: List<Condition>, account: Int }
 
 // A member has one pledge at most, so nobody can be counted twice.
 pub type Pledges = Map<Name, Pledge>

@@ -2,7 +2,7 @@ import ./model { Offer }
 import ./pledges { Pledge }
 
 fn pledge(name: Name, amount: Amount, conditions: [Condition] = []) -> (Name, Pledge) {
-  (name, Pledge { amount, conditions })
+  (name, Pledge { amount, conditions, account: 0 })
 }
 
 fn members(offers: [(Name, Pledge)]) -> List<Name> {

@@ -1,0 +1,86 @@
+// The folder that the members share. All of the program's files are read and written here.
+import file_details
+import io
+import json
+import unix { ProcessControl }
+import ./ledger { Ledger }
+
+const ledger_file = "ledger.json"
+const lock_file = "ledger.lock"
+const draft_file = ".draft"
+
+pub type Problem =
+  | no_project
+  | other_project
+  | sticky_folder
+  | damaged(json.Error)
+  | save_unconfirmed(io.Error)  // The new ledger may or may not be in place.
+
+// One command's exclusive use of the folder, which lasts until this is dropped or the process dies.
+type Turn { folder: io.Folder, folder_lock: io.Lock, file_lock: io.File }
+
+// Waits for the other commands to finish. The lock on the folder holds even if someone deletes the
+// lock file, and the lock on the file is the one that a network disk passes on to other machines.
+fn take_turn(take folder: io.Folder) -> Turn {
+  // The folder's permissions decide who takes part. One member's umask mustn't lock out the rest.
+  _ = ProcessControl.umask(0)
+
+  folder_lock = folder.lock()
+  file_lock = folder.open_to_write(lock_file, mode: 0o666, durable: false)
+  file_lock.lock()
+
+  // The last command may have been killed before its save was durable. Nothing may be reported on
+  // the strength of a ledger that a power cut could still take back.
+  folder.sync()
+  Turn { folder, folder_lock, file_lock }
+}
+
+// Replaces a file in one step. The new file is read-only, and the name is durable after the
+// folder's next sync. `Folder.save` won't do, since it refuses a file that another member owns.
+fn Turn.put(self, name: Str, contents: [u8]) {
+  @folder.remove(draft_file, durable: false)
+  draft = @folder.create_new(draft_file, replacing: none, mode: 0o444)
+  draft.add(contents)
+  draft.sync()
+  draft.close()
+  @folder.rename(draft_file, name, durable: false)
+}
+
+fn Turn.load(self) -> Ledger {
+  json.decode_saved<Ledger>(@folder.read(ledger_file)) catch json.Error(e) {
+    fail Problem.damaged(e)
+  }
+}
+
+fn Turn.save(self, ledger: Ledger) {
+  {
+    @put(ledger_file, "{json.encode(ledger)}\n")
+    @folder.sync()
+  } catch e {
+    fail Problem.save_unconfirmed(e)
+  }
+}
+
+// Starts a project in a folder. It succeeds if that very project is already there.
+pub fn create(path: Path, project: Ledger) -> Ledger {
+  folder = io.Folder.open_to_edit(path)
+
+  // In a sticky folder, such as /tmp, one member can't replace a ledger that another has saved.
+  if (file_details.metadata_of(folder).mode & 0o1000) != 0 { fail Problem.sticky_folder }
+
+  turn = take_turn(folder)
+  if not turn.folder.exists(ledger_file) {
+    turn.save(project)
+    return project
+  }
+
+  found = turn.load()
+  if found.title != project.title or found.goal != project.goal { fail Problem.other_project }
+  found
+}
+
+pub fn look(path: Path) -> Ledger {
+  folder = io.Folder.open_to_edit(path)
+  if not folder.exists(ledger_file) { fail Problem.no_project }
+  take_turn(folder).load()
+}
