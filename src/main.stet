@@ -2,25 +2,12 @@
 import cli
 import io
 import system
-import ./ledger { Ledger, Title }
-import ./money { Amount }
+import unix { Process }
+import ./arguments { Command, Options }
+import ./ledger { Ledger, Refusal, Request }
+import ./names { Name }
 import ./report
 import ./shared_folder { Problem }
-
-// Collects conditional pledges in a shared folder, and makes them binding once they fund the
-// project.
-data Options { folder: cli.File, command: Command }
-
-type Command =
-  | open(title: Title, Open)  // start a project in the folder
-  | status                    // show who is in, and what the others are waiting for
-
-data Open {
-  goal: Amount,  // what the project costs
-}
-
-Options is cli.Cli { folder as "FOLDER", command as "COMMAND" }
-Open is cli.Cli { goal as "--goal AMOUNT" }
 
 table Exit      | code: u8 {
   refused       | 1
@@ -42,14 +29,29 @@ fn explain(problem: Problem) -> u8 {
   }
 }
 
-fn run(path: Path, command: Command) -> u8 {
-  ledger = match command {
-    :open(title, open) => shared_folder.create(path, Ledger.new(title, open.goal))
-    :status => shared_folder.look(path)
+fn print(text: Str) -> u8 {
+  Console.print(text.trim_end())
+  0
+}
+
+fn ask(path: Path, name: Name, request: Request) -> u8 {
+  ledger = shared_folder.ask(path, name, request) catch Refusal(reason) {
+    return complain(:refused, "{name} {reason.message}")
   }
 
-  Console.print(report.status(ledger).trim_end())
-  0
+  print(report.receipt(ledger, name))
+}
+
+fn run(path: Path, command: Command) -> u8 {
+  account = Process.user()
+  match command {
+    :open(title, open) =>
+      print(report.status(shared_folder.create(path, Ledger.new(title, open.goal))))
+    :pledge(member, amount, terms) => ask(path, member.name, :add(terms.pledge(amount, account)))
+    :change(member, amount, terms) => ask(path, member.name, :change(terms.pledge(amount, account)))
+    :withdraw(member) => ask(path, member.name, :withdraw(account))
+    :status => print(report.status(shared_folder.look(path)))
+  }
 }
 
 fn main() -> u8 {

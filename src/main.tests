@@ -58,3 +58,86 @@ test "only one of two projects that are opened at once gets the folder" with sce
 test "whatever fails, a project is opened whole or not at all" with scenarios {
   with_folder(() => check_all_or_nothing("well open Well --goal 5", reads: ["well status"]))
 }
+
+// Esi is in, and Ama waits for Kofi, whose `sealing_pledge` would fund the project. Yaw is set
+// aside.
+fn with_pledges(scene: fn()) {
+  with_folder(() => {
+    _ = iwill("open Well --goal 1000")
+    _ = iwill("pledge Ama 400 --if Kofi=300")
+    _ = iwill("pledge Esi 250.50 --unconditional")
+    _ = iwill("pledge Yaw 900 --if Abena --if Esi --if-total 1100")
+    scene()
+  })
+}
+
+const sealing_pledge = "pledge Kofi 350 --if Ama --if-total 1000"
+
+test "status says what each pledge is waiting for" with scenarios {
+  with_pledges(() => {
+    expect iwill("status") == """
+      Well: open, with 250.50 of 1,000.00 supported
+        ama: 400.00 if kofi gives at least 300.00: set aside until kofi gives at least 300.00
+        esi: 250.50: supported
+        yaw: 900.00 if abena gives and esi gives and the total reaches 1,100.00: set aside until abena gives
+
+      """
+  })
+}
+
+test "the pledge that funds the project seals its group, for good" with scenarios {
+  with_pledges(() => {
+    receipt = """
+      Well: sealed, with 1,000.50 of 1,000.00 binding
+        kofi: 350.00 if ama gives and the total reaches 1,000.00: sealed
+
+      """
+    expect iwill(sealing_pledge) == receipt
+    saved = read_file("well/ledger.json")
+
+    expect iwill(sealing_pledge) == receipt
+    expect_refusal("withdraw ama", "ama is too late: the pledge is sealed, and binding")
+    expect_refusal(
+      "change ama 1 --unconditional",
+      "ama is too late: the pledge is sealed, and binding",
+    )
+    expect_refusal(
+      "pledge abena 5 --unconditional",
+      "abena is too late: the project was funded and sealed without this pledge",
+    )
+    expect iwill("withdraw yaw").ends_with(": not counted\n")
+    expect read_file("well/ledger.json") == saved
+  })
+}
+
+test "a withdrawal lets down those who counted on it" with scenarios {
+  with_pledges(() => {
+    expect iwill("withdraw ESI")
+      == "Well: open, with 0.00 of 1,000.00 supported\n  esi: withdrawn\n"
+    expect iwill(sealing_pledge).starts_with("Well: open, with 0.00 of")
+    expect iwill("change kofi 600 --if ama").starts_with("Well: sealed, with 1,000.00 of")
+  })
+}
+
+test "a mistyped name isn't reported as withdrawn" with scenarios {
+  with_pledges(() => expect_refusal("withdraw amma", "amma has no pledge"))
+}
+
+test "a bad pledge is a usage error, and changes nothing" with scenarios {
+  with_pledges(() => {
+    saved = read_file("well/ledger.json")
+    arguments = each(
+      "change ama 2000",
+      "change ama 2000 --if kofi --unconditional",
+      "change ama 0 --unconditional",
+      "change ama -5 --unconditional",
+      "change ama 99999999999999999999 --unconditional",
+      "change ama 5 --if kofi=",
+      "change ama 5 --if kofi=-1",
+      "change ama 5 --if-total 0",
+      "pledge ../ama 5 --unconditional",
+    )
+    expect run_command("well {arguments}").exit_code == 2
+    expect read_file("well/ledger.json") == saved
+  })
+}

@@ -1,9 +1,57 @@
 // What the program tells people about a project.
 import ./ledger { Ledger }
-import ./money
+import ./money { Total }
+import ./names { Name }
+import ./pledges { Condition, Group, Pledge }
 import ./search
 
-pub fn status(ledger: Ledger) -> Text {
-  total = search.total_of(ledger.pledges, search.largest_group(ledger.pledges))
-  "{ledger.title}: open, with {money.show_total(total)} of {money.show(ledger.goal)} supported\n"
+// The project, and every pledge in order of name.
+pub fn status(ledger: Ledger) -> Text { summary(ledger, ledger.pledges.keys().sorted()) }
+
+// The project, and where one member stands after a request.
+pub fn receipt(ledger: Ledger, name: Name) -> Text {
+  if ledger.pledges.has(name) { return summary(ledger, [name]) }
+  summary(ledger, []) + "  {name}: withdrawn\n"
+}
+
+fn summary(ledger: Ledger, members: [Name]) -> Text {
+  group = if ledger.seal is some(seal) { seal.group } else { search.largest_group(ledger.pledges) }
+  total = search.total_of(ledger.pledges, group)
+  progress = "{money.show_total(total)} of {money.show(ledger.goal)}"
+  var text = if ledger.seal is none {
+    "{ledger.title}: open, with {progress} supported\n"
+  } else {
+    "{ledger.title}: sealed, with {progress} binding\n"
+  }
+
+  for name in members {
+    text.add("  {name}: {terms(ledger.pledges[name])}: {standing(ledger, name, group, total)}\n")
+  }
+
+  text
+}
+
+fn standing(ledger: Ledger, name: Name, group: Group, total: Total) -> Text {
+  if ledger.seal is not none {
+    return if group.has(name) { "sealed" } else { "not counted" }
+  }
+
+  if group.has(name) { return "supported" }
+
+  // The pledge would count toward its own target, if it were in.
+  pledge = ledger.pledges[name]
+  unmet = pledge.conditions.filter(condition => {
+    not search.is_met(condition, ledger.pledges, group, total + pledge.amount.units)
+  })
+
+  "set aside until {list(unmet)}"
+}
+
+fn terms(pledge: Pledge) -> Text {
+  amount = money.show(pledge.amount)
+  if pledge.conditions.is_empty() { amount } else { "{amount} if {list(pledge.conditions)}" }
+}
+
+fn list(conditions: [Condition]) -> Text {
+  conditions.map(condition => condition.describe()).join(" and ")
 }

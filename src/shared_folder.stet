@@ -3,7 +3,8 @@ import file_details
 import io
 import json
 import unix { ProcessControl }
-import ./ledger { Ledger }
+import ./ledger { Ledger, Request }
+import ./names { Name }
 
 const ledger_file = "ledger.json"
 const lock_file = "ledger.lock"
@@ -79,8 +80,23 @@ pub fn create(path: Path, project: Ledger) -> Ledger {
   found
 }
 
-pub fn look(path: Path) -> Ledger {
+// Looks for the ledger first, so that a mistyped path doesn't leave a lock file in another folder.
+fn enter(path: Path) -> Turn {
   folder = io.Folder.open_to_edit(path)
   if not folder.exists(ledger_file) { fail Problem.no_project }
-  take_turn(folder).load()
+  take_turn(folder)
+}
+
+pub fn look(path: Path) -> Ledger { enter(path).load() }
+
+// Carries out a member's request, and returns the ledger once it's durable. Every pledge stays
+// locked from the read to the save, and the request and any seal are saved in one step. So a
+// withdrawal comes wholly before a seal or wholly after it.
+pub fn ask(path: Path, name: Name, request: Request) -> Ledger {
+  turn = enter(path)
+  found = turn.load()
+  var ledger = copy found
+  ledger.apply(name, request, Clock.now())
+  if ledger != found { turn.save(ledger) }
+  ledger
 }

@@ -1,0 +1,69 @@
+// What can be typed on the command line. The comments here are the program's help.
+import cli
+import ./ledger { Title }
+import ./money { Amount, Money }
+import ./names { Name }
+import ./pledges { Condition, Pledge }
+
+// Collects conditional pledges in a shared folder, and seals them once they fund the project.
+pub data Options { folder: cli.File, command: Command }
+
+pub type Command =
+  | open(title: Title, Open)                     // start a project in the folder
+  | pledge(name: Member, amount: Amount, Terms)  // make a pledge
+  | change(name: Member, amount: Amount, Terms)  // replace a pledge and all of its conditions
+  | withdraw(name: Member)                       // take a pledge back
+  | status                                       // show who is in, and what the rest wait for
+
+pub data Open {
+  goal: Amount,  // what the project costs
+}
+
+// A pledge can become binding at once, so one with no conditions has to say that it means it.
+pub data Terms {
+  givers: List<Giver>,  // only if this member gives too, or gives at least this much
+  total: Amount?,       // only if the group gives this much, counting this pledge
+  unconditional: Bool,  // whatever the others do
+}
+  where unconditional == (givers.is_empty() and total is none),
+    "give either conditions (--if, --if-total) or --unconditional"
+
+pub Options is cli.Cli { folder as "FOLDER", command as "COMMAND" }
+pub Command is cli.Cli
+Open is cli.Cli { goal as "--goal AMOUNT" }
+Terms is cli.Cli { givers as "--if NAME[=AMOUNT]", total as "--if-total AMOUNT" }
+
+pub data Member { name: Name }
+
+pub Member is Shown {
+  fn text(self) -> Text { @name }
+}
+
+pub Member is FromText {
+  misfit = "has to be a name of 1 to 244 bytes, with no /, = or invisible characters"
+  fn read(text: Str) -> Member? { Member { name: try names.parse(text) } }
+}
+
+pub data Giver { name: Name, at_least: Amount? }
+
+pub Giver is Shown {
+  fn text(self) -> Text {
+    if @at_least is some(least) { "{@name}={least}" } else { @name }
+  }
+}
+
+pub Giver is FromText {
+  misfit = "has to be NAME or NAME=AMOUNT"
+  fn read(text: Str) -> Giver? {
+    (typed, least) = text.cut('=')
+    name = try names.parse(typed)
+    digits = least else return Giver { name, at_least: none }
+    Giver { name, at_least: try Amount.of(try Money.read(digits)) }
+  }
+}
+
+pub fn Terms.pledge(self, amount: Amount, account: Int) -> Pledge {
+  var conditions = @givers.map(giver => Condition.gives(giver.name, giver.at_least))
+  if @total is some(least) { conditions.push(:total(least)) }
+  Pledge { amount, conditions, account }
+}
