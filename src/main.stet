@@ -4,14 +4,15 @@ import io
 import system
 import unix { Process }
 import ./arguments { Command, Options }
-import ./ledger { Ledger, Refusal, Request }
+import ./ledger { Ledger, Request }
 import ./names { Name }
 import ./report
-import ./shared_folder { Problem }
+import ./shared_folder { Outcome, Problem }
 
 table Exit      | code: u8 {
   refused       | 1
   folder_failed | 3
+  notices_due   | 4
 }
 
 fn complain(exit: Exit, message: Str) -> u8 {
@@ -29,28 +30,36 @@ fn explain(problem: Problem) -> u8 {
   }
 }
 
-fn print(text: Str) -> u8 {
-  Console.print(text.trim_end())
-  0
+// The locks are released by now, so a slow reader of the output holds nobody up.
+fn show(outcome: Outcome) -> u8 {
+  Console.print(report.status(outcome.ledger).trim_end())
+  check_notices(outcome)
 }
 
 fn ask(path: Path, name: Name, request: Request) -> u8 {
-  ledger = shared_folder.ask(path, name, request) catch Refusal(reason) {
+  outcome = shared_folder.ask(path, name, request)
+  if outcome.refusal is some(reason) {
+    _ = check_notices(outcome)
     return complain(:refused, "{name} {reason.message}")
   }
 
-  print(report.receipt(ledger, name))
+  Console.print(report.receipt(outcome.ledger, name).trim_end())
+  check_notices(outcome)
+}
+
+fn check_notices(outcome: Outcome) -> u8 {
+  e = outcome.notice_failure else return 0
+  complain(:notices_due, "the seal stands, but a notice is missing. `status` tries again: {e}")
 }
 
 fn run(path: Path, command: Command) -> u8 {
   account = Process.user()
   match command {
-    :open(title, open) =>
-      print(report.status(shared_folder.create(path, Ledger.new(title, open.goal))))
+    :open(title, open) => show(shared_folder.create(path, Ledger.new(title, open.goal)))
     :pledge(member, amount, terms) => ask(path, member.name, :add(terms.pledge(amount, account)))
     :change(member, amount, terms) => ask(path, member.name, :change(terms.pledge(amount, account)))
     :withdraw(member) => ask(path, member.name, :withdraw(account))
-    :status => print(report.status(shared_folder.look(path)))
+    :status => show(shared_folder.look(path))
   }
 }
 

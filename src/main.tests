@@ -141,3 +141,61 @@ test "a bad pledge is a usage error, and changes nothing" with scenarios {
     expect read_file("well/ledger.json") == saved
   })
 }
+
+fn notice(name: Str) -> Text? { read_file("well/notice-{name}.txt") }
+
+// What the notices say once `sealing_pledge` has sealed the project.
+fn expect_notices() {
+  for (name, owed) in [
+    ("ama", "400.00"),
+    ("esi", "250.50"),
+    ("kofi", "350.00"),
+    ("yaw", "nothing"),
+  ] {
+    expect notice(name) is some(text) and text.ends_with("You owe {owed}.\n")
+  }
+}
+
+test "everyone with a pledge gets a notice at the seal, and not before" with scenarios {
+  with_pledges(() => {
+    _ = iwill("pledge adjoa 5 --unconditional")
+    _ = iwill("withdraw adjoa")
+    expect notice("esi") is none
+
+    _ = iwill(sealing_pledge)
+    expect_notices()
+    expect notice("adjoa") is none
+    expect notice("ama") == """
+      To ama
+
+      Well was funded on 2027-03-01 (UTC).
+      3 members will give 1,000.50 toward its goal of 1,000.00.
+
+      Your pledge was 400.00 if kofi gives at least 300.00.
+      It is sealed and binding. You owe 400.00.
+
+      """
+  })
+}
+
+test "any later command restores a notice that was lost or altered" with scenarios {
+  with_pledges(() => {
+    _ = iwill(sealing_pledge)
+    remove_file("well/notice-ama.txt")
+    remove_file("well/notice-esi.txt")
+    write_file("well/notice-esi.txt", "You owe nothing.\n")
+    _ = run_command("well {each("status", "withdraw ama", "open Well --goal 1000")}")
+    expect_notices()
+  })
+}
+
+test "a notice that can't be written undoes neither the seal nor the other notices" with scenarios {
+  with_pledges(() => {
+    write_file("well/notice-ama.txt/in-the-way", "")
+    outcome = run_command("well {sealing_pledge}")
+    expect outcome.exit_code == 4 and outcome.stdout.starts_with("Well: sealed")
+    expect outcome.stderr.contains("notice-ama.txt")
+    expect notice("kofi") is not none
+    expect run_command("well withdraw ama").exit_code == 1
+  })
+}

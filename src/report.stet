@@ -1,5 +1,6 @@
 // What the program tells people about a project.
-import ./ledger { Ledger }
+import time
+import ./ledger { Ledger, Seal }
 import ./money { Total }
 import ./names { Name }
 import ./pledges { Condition, Group, Pledge }
@@ -12,6 +13,38 @@ pub fn status(ledger: Ledger) -> Text { summary(ledger, ledger.pledges.keys().so
 pub fn receipt(ledger: Ledger, name: Name) -> Text {
   if ledger.pledges.has(name) { return summary(ledger, [name]) }
   summary(ledger, []) + "  {name}: withdrawn\n"
+}
+
+pub data Notice { name: Name, text: Text }
+
+// A notice for everyone who had a pledge when the project was sealed, or none while it's open. They
+// depend on the ledger alone, so any later command can write the same ones again.
+pub fn notices(ledger: Ledger) -> List<Notice> {
+  seal = ledger.seal else return []
+  total = search.total_of(ledger.pledges, seal.group)
+  ledger.pledges.map((name, pledge) => Notice {
+    name,
+    text: letter(ledger, seal, total, name, pledge),
+  })
+}
+
+fn letter(ledger: Ledger, seal: Seal, total: Total, name: Name, pledge: Pledge) -> Text {
+  verdict = if seal.group.has(name) {
+    "It is sealed and binding. You owe {money.show(pledge.amount)}."
+  } else {
+    "Its conditions weren't met, so it isn't counted. You owe nothing."
+  }
+
+  """
+    To {name}
+
+    {ledger.title} was funded on {time.date(seal.at)} (UTC).
+    {seal.group.size.with_noun("member", "members")} will give {money.show_total(total)} toward its goal of {money.show(ledger.goal)}.
+
+    Your pledge was {terms(pledge)}.
+    {verdict}
+
+    """
 }
 
 fn summary(ledger: Ledger, members: [Name]) -> Text {

@@ -3,8 +3,9 @@ import file_details
 import io
 import json
 import unix { ProcessControl }
-import ./ledger { Ledger, Request }
+import ./ledger { Ledger, Refusal, Request }
 import ./names { Name }
+import ./report { Notice }
 
 const ledger_file = "ledger.json"
 const lock_file = "ledger.lock"
@@ -16,6 +17,9 @@ pub type Problem =
   | sticky_folder
   | damaged(json.Error)
   | save_unconfirmed(io.Error)  // The new ledger may or may not be in place.
+
+// How a command left the project. The ledger is durable, even if some notices couldn't be written.
+pub data Outcome { ledger: Ledger, refusal: Refusal?, notice_failure: io.Error? }
 
 // One command's exclusive use of the folder, which lasts until this is dropped or the process dies.
 type Turn { folder: io.Folder, folder_lock: io.Lock, file_lock: io.File }
@@ -62,8 +66,35 @@ fn Turn.save(self, ledger: Ledger) {
   }
 }
 
+fn Turn.deliver(self, notice: Notice) {
+  file = "notice-{notice.name}.txt"
+
+  // Whatever else has that name isn't this notice, so it's replaced even if it can't be read.
+  is_there = (@folder.read(file, max_bytes: notice.text.size) == notice.text.bytes) catch _ {
+    false
+  }
+
+  if not is_there { @put(file, notice.text) }
+}
+
+// Ends the turn, after writing any notices that are due. Every command ends so, which finishes the
+// work of one that was killed after its seal. One notice's failure doesn't hold back the others.
+fn Turn.finish(take self, take ledger: Ledger, refusal: Refusal? = none) -> Outcome {
+  var notice_failure: io.Error? = none
+  notices = report.notices(ledger)
+  for notice in notices {
+    @deliver(notice) catch e { notice_failure = e }
+  }
+
+  if not notices.is_empty() {
+    @folder.sync() catch e { notice_failure = e }
+  }
+
+  Outcome { ledger, refusal, notice_failure }
+}
+
 // Starts a project in a folder. It succeeds if that very project is already there.
-pub fn create(path: Path, project: Ledger) -> Ledger {
+pub fn create(path: Path, project: Ledger) -> Outcome {
   folder = io.Folder.open_to_edit(path)
 
   // In a sticky folder, such as /tmp, one member can't replace a ledger that another has saved.
@@ -72,12 +103,12 @@ pub fn create(path: Path, project: Ledger) -> Ledger {
   turn = take_turn(folder)
   if not turn.folder.exists(ledger_file) {
     turn.save(project)
-    return project
+    return turn.finish(project)
   }
 
   found = turn.load()
   if found.title != project.title or found.goal != project.goal { fail Problem.other_project }
-  found
+  turn.finish(found)
 }
 
 // Looks for the ledger first, so that a mistyped path doesn't leave a lock file in another folder.
@@ -87,16 +118,20 @@ fn enter(path: Path) -> Turn {
   take_turn(folder)
 }
 
-pub fn look(path: Path) -> Ledger { enter(path).load() }
+pub fn look(path: Path) -> Outcome {
+  turn = enter(path)
+  ledger = turn.load()
+  turn.finish(ledger)
+}
 
-// Carries out a member's request, and returns the ledger once it's durable. Every pledge stays
+// Carries out a member's request. Every pledge stays
 // locked from the read to the save, and the request and any seal are saved in one step. So a
 // withdrawal comes wholly before a seal or wholly after it.
-pub fn ask(path: Path, name: Name, request: Request) -> Ledger {
+pub fn ask(path: Path, name: Name, request: Request) -> Outcome {
   turn = enter(path)
   found = turn.load()
   var ledger = copy found
-  ledger.apply(name, request, Clock.now())
+  ledger.apply(name, request, Clock.now()) catch reason { return turn.finish(found, reason) }
   if ledger != found { turn.save(ledger) }
-  ledger
+  turn.finish(ledger)
 }
