@@ -1,6 +1,8 @@
 // These tests run the real main on a simulated machine.
+import sim
+import tasks
 import server/scenarios { CommandResult, check_all_or_nothing, check_concurrent }
-import server/scenarios { read_file, remove_file, run_command, write_file }
+import server/scenarios { power_loss, read_file, remove_file, run_command, write_file }
 
 // Runs a test on a machine that has the folder "well", with no project in it yet.
 fn with_folder(scene: fn()) {
@@ -197,5 +199,46 @@ test "a notice that can't be written undoes neither the seal nor the other notic
     expect outcome.stderr.contains("notice-ama.txt")
     expect notice("kofi") is not none
     expect run_command("well withdraw ama").exit_code == 1
+  })
+}
+
+// Each of these changes whether, or with whom, the project is sealed.
+table Racer  | arguments: Str {
+  seal       | "well {sealing_pledge}"
+  other_seal | "well pledge abena 1 --unconditional"
+  withdraw   | "well withdraw ama"
+  lower      | "well change esi 1 --unconditional"
+  look       | "well status"
+}
+
+test "two commands at once act as if one ran after the other" with scenarios {
+  (first, second) = (each(Racer.all), each(Racer.all))
+  with_pledges(() => check_concurrent(first.arguments, second.arguments, reads: ["well status"]))
+}
+
+test "whatever fails, a request and its seal happen whole or not at all" with scenarios {
+  racer = each(Racer.seal, Racer.withdraw, Racer.lower)
+  with_pledges(() => check_all_or_nothing(racer.arguments, reads: ["well status"]))
+}
+
+test "whatever fails in a race, what members were told stays true" with scenarios {
+  with_pledges(() => {
+    racers = [Racer.seal, Racer.withdraw, Racer.look]
+    outcomes = simulate(() => tasks.map(racers, racer => run_command(racer.arguments)))
+    power_loss()
+    was_told = outcomes.any(outcome => outcome.stdout.contains("Well: sealed"))
+      or outcomes[1].stderr.contains("too late")
+      or ["ama", "esi", "kofi", "yaw"].any(name => notice(name) is not none)
+
+    // Notices are durable by the time that a command reports a seal without complaint.
+    if outcomes.any(outcome => outcome.exit_code == 0 and outcome.stdout.contains("Well: sealed")) {
+      expect_notices()
+    }
+
+    status = iwill("status")
+    if was_told { expect status.starts_with("Well: sealed, with 1,000.50") }
+    if outcomes[0].exit_code == 0 { expect status.contains("  kofi: 350.00") }
+    if outcomes[1].exit_code == 0 { expect not status.contains("  ama:") }
+    if status.starts_with("Well: sealed") { expect_notices() }
   })
 }
