@@ -37,3 +37,32 @@ mkdir -m 2770 well
 expect_exit 0 well open Well --goal 1000
 expect_mode well/ledger.json 444
 expect_mode well/ledger.lock 666
+
+expect_exit 0 well pledge Adébáyọ̀ 400 --if 'Kofi Mensah'
+expect_exit 0 well pledge Esi 100 --unconditional
+
+# While another process has either lock, a withdrawal waits, and a kill then leaves no trace.
+for locked in well well/ledger.lock; do
+  code=0
+  flock "$locked" timeout -s KILL 0.5 "$PROGRAM" well withdraw esi > out || code=$?
+  [ "$code" = 137 ] || { echo "a withdrawal didn't wait for the lock on $locked"; exit 1; }
+done
+
+# Links that a member has planted are replaced, and not followed.
+echo private > victim
+ln -s ../victim well/notice-esi.txt
+ln -s ../victim well/.draft
+expect_exit 0 well pledge 'kofi mensah' 500 --if ADÉBÁYỌ̀=400
+expect_text out 'sealed, with 1,000.00'
+expect_text victim private
+expect_text well/notice-esi.txt 'You owe 100.00.'
+expect_text 'well/notice-kofi mensah.txt' 'You owe 500.00.'
+expect_mode well/notice-esi.txt 444
+expect_exit 1 well withdraw esi
+
+# The longest name still fits in a notice's file name.
+longest=$(printf '%0244d' 0)
+mkdir roof
+expect_exit 0 roof open Roof --goal 1
+expect_exit 0 roof pledge "$longest" 1 --unconditional
+expect_text "roof/notice-$longest.txt" 'You owe 1.00.'

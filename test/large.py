@@ -1,0 +1,47 @@
+#!/usr/bin/env python3
+"""Runs each command on a very large association, whose conditions form the longest chains."""
+import json
+import os
+import subprocess
+import sys
+import time
+from pathlib import Path
+
+PROGRAM = os.environ["PROGRAM"]
+SEARCHED = 100_000
+NOTIFIED = int(sys.argv[1]) if len(sys.argv) > 1 else 1_000  # Each notice waits for the disk.
+
+
+def project(folder, goal, size, conditions):
+    pledges = {f"m{i}": {"amount": 1, "conditions": conditions(i), "account": os.geteuid()}
+               for i in range(size)}
+    os.mkdir(folder)
+    ledger = {"title": "Well", "goal": goal, "pledges": pledges}
+    Path(folder, "ledger.json").write_text(json.dumps(ledger))
+
+
+def run(command, expected):
+    start = time.monotonic()
+    output = subprocess.check_output([PROGRAM, *command.split()], text=True, timeout=60)
+    print(f"{time.monotonic() - start:.2f} s: {command}")
+    assert output.startswith(f"Well: {expected} of"), output[:200]
+
+
+def ring(size):
+    return lambda i: [{"gives": [f"m{(i + 1) % size}", None]}]
+
+
+project("ring", 10**9, SEARCHED, ring(SEARCHED))
+run("ring status", f"open, with {SEARCHED:,}.00")
+run("ring withdraw m500", "open, with 0.00")
+run("ring pledge m500 1 --if m501", f"open, with {SEARCHED:,}.00")
+
+# Each pledge that's set aside takes the total below the next one's target.
+project("stairs", 10**9, SEARCHED, lambda i: [{"total": i + 1}])
+run("stairs status", f"open, with {SEARCHED:,}.00")
+run("stairs change m0 0.99 --unconditional", "open, with 0.99")
+
+project("funded", NOTIFIED + 1, NOTIFIED, ring(NOTIFIED))
+run("funded pledge last 1 --if m0", f"sealed, with {NOTIFIED + 1:,}.00")
+run("funded status", f"sealed, with {NOTIFIED + 1:,}.00")
+assert len(list(Path("funded").glob("notice-*"))) == NOTIFIED + 1

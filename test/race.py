@@ -1,0 +1,72 @@
+#!/usr/bin/env python3
+"""Races real processes in one folder, kills some, and checks what each member was told."""
+import os
+import random
+import subprocess
+import time
+from concurrent.futures import ThreadPoolExecutor
+from pathlib import Path
+
+PROGRAM = os.environ["PROGRAM"]
+MEMBERS = [f"m{number}" for number in range(12)]
+GOAL = 60
+KILLED = -9
+
+
+def run(folder, *arguments, kill_after=None):
+    process = subprocess.Popen([PROGRAM, folder, *arguments], stdout=subprocess.DEVNULL,
+                               stderr=subprocess.PIPE, text=True)
+    if kill_after is not None:
+        time.sleep(kill_after)
+        process.kill()
+    _, errors = process.communicate()
+    assert process.returncode in (0, 1, KILLED), errors
+    return process.returncode
+
+
+def partner(name):
+    return MEMBERS[MEMBERS.index(name) ^ 1]
+
+
+def change_mind(folder, name):
+    """Pledges, perhaps withdraws, and returns the exit codes. It's None for no withdrawal."""
+    def kill_after():
+        return random.uniform(0, 0.02) if random.random() < 0.15 else None
+
+    pledged = run(folder, "pledge", name, "10", "--if", partner(name), kill_after=kill_after())
+    if random.random() < 0.6:
+        return pledged, None
+    return pledged, run(folder, "withdraw", name, kill_after=kill_after())
+
+
+def race(folder):
+    os.mkdir(folder)
+    assert run(folder, "open", "Well", "--goal", str(GOAL)) == 0
+    with ThreadPoolExecutor(len(MEMBERS)) as pool:
+        told = dict(zip(MEMBERS, pool.map(lambda name: change_mind(folder, name), MEMBERS)))
+
+    headline, *lines = subprocess.check_output([PROGRAM, folder, "status"], text=True).splitlines()
+    listed = {line.split(":")[0].strip() for line in lines}
+    sealed = {line.split(":")[0].strip() for line in lines if line.endswith(": sealed")}
+    notices = {path.stem[len("notice-"):]: path.read_text() for path in Path(folder).glob("notice-*")}
+    story = (told, headline, lines)
+
+    for name, (pledged, withdrew) in told.items():
+        assert withdrew != 0 or name not in sealed, story
+        assert (pledged, withdrew) != (0, 1) or name in sealed, story
+        assert (pledged, withdrew) != (0, None) or name in listed, story
+
+    pairs = {name for name in listed if partner(name) in listed}
+    if 10 * len(pairs) < GOAL:
+        assert "open" in headline and not sealed and not notices, story
+        return False
+
+    # The total grows by one pair at a time, so a seal that came late would be over the goal.
+    assert sealed == pairs and 10 * len(sealed) == GOAL and set(notices) == listed, story
+    for name, text in notices.items():
+        assert text.endswith("You owe 10.00.\n" if name in sealed else "You owe nothing.\n"), story
+    return True
+
+
+seals = sum(race(f"race{number}") for number in range(40))
+print(f"{seals} of 40 races ended in a seal")
