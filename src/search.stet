@@ -6,9 +6,12 @@
 import ./money { Amount, Total }
 import ./names { Name }
 import ./pledges { Condition, Group, Pledges }
+import ./support { given, holds, is_satisfied, leaves_nobody_out, supports_itself }
 
 // What the group gives together.
 pub fn total_of(pledges: Pledges, group: Group) -> Total {
+  claim result == given(pledges, group)
+
   var total: Total = 0
   for name, pledge in pledges {
     if group.has(name) { total += pledge.amount.units }
@@ -19,6 +22,8 @@ pub fn total_of(pledges: Pledges, group: Group) -> Total {
 
 // Returns whether the condition is met by a group that gives `total`.
 pub fn is_met(condition: Condition, pledges: Pledges, group: Group, total: Total) -> Bool {
+  claim if total == given(pledges, group) { result == holds(condition, pledges, group) }
+
   match condition {
     :gives(name, at_least) => {
       pledge = pledges.get(name) else return false
@@ -31,11 +36,16 @@ pub fn is_met(condition: Condition, pledges: Pledges, group: Group, total: Total
 
 // Returns whether this member has a pledge, and a group that gives `total` meets its conditions.
 pub fn is_supported(name: Name, pledges: Pledges, group: Group, total: Total) -> Bool {
+  claim if total == given(pledges, group) { result == is_satisfied(name, pledges, group) }
+
   pledge = pledges.get(name) else return false
   pledge.conditions.all(condition => is_met(condition, pledges, group, total))
 }
 
 pub fn largest_group(pledges: Pledges) -> Group {
+  claim supports_itself(pledges, result)
+  claim leaves_nobody_out(pledges, result)
+
   var group = Set.of(pledges.keys())
   var total = total_of(pledges, group)
   var dependents = Dependents.of(pledges)
@@ -43,12 +53,20 @@ pub fn largest_group(pledges: Pledges) -> Group {
   // `dependents` only says whom to look at next, so that a long chain takes one round and not one
   // for each link. The answer doesn't rely on it, since the last round looks at everyone.
   loop {
+    invariant total == given(pledges, group) and leaves_nobody_out(pledges, group)
+    invariant every member in group { pledges.has(member) }
+
     var doubtful = group.keys().filter(name => not is_supported(name, pledges, group, total))
     if doubtful.is_empty() { return group }
 
     while doubtful.pop() is some(name) {
+      invariant total == given(pledges, group) and leaves_nobody_out(pledges, group)
+      invariant every member in group { pledges.has(member) }
+
       if not group.has(name) or is_supported(name, pledges, group, total) { continue }
+      spec before = group
       group.swap_remove(name)
+      proof support.setting_aside(pledges, before, group, name)
       total -= pledges[name].amount.units
       doubtful.append(dependents.let_down_by(name, total))
     }

@@ -1,0 +1,67 @@
+// What it means for pledges to support each other. The claims are stated in these terms, and the
+// program's own code uses none of them, so that one slip can't change both.
+import ./names { Name }
+import ./pledges { Condition, Group, Pledges }
+
+// What the group gives together, in cents.
+pub spec fn given(pledges: Pledges, group: Group) -> Int {
+  pledges.entry_list().sum(entry => if group.has(entry.key) { entry.value.amount.units } else { 0 })
+}
+
+pub spec fn holds(condition: Condition, pledges: Pledges, group: Group) -> Bool {
+  match condition {
+    :gives(name, none) => group.has(name) and pledges.has(name)
+    :gives(name, some(least)) =>
+      group.has(name) and pledges.has(name) and pledges[name].amount >= least
+    :total(least) => given(pledges, group) >= least.units
+  }
+}
+
+// This member has a pledge, and the group meets all of its conditions.
+pub spec fn is_satisfied(name: Name, pledges: Pledges, group: Group) -> Bool {
+  pledges.has(name)
+    and every condition in pledges[name].conditions { holds(condition, pledges, group) }
+}
+
+// The group needs nobody outside it.
+pub spec fn supports_itself(pledges: Pledges, group: Group) -> Bool {
+  every name in group { is_satisfied(name, pledges, group) }
+}
+
+// The group has everyone who is in any group that supports itself.
+pub spec fn leaves_nobody_out(pledges: Pledges, group: Group) -> Bool {
+  every rival: Group {
+    if supports_itself(pledges, rival) {
+      every name in rival { group.has(name) }
+    }
+  }
+}
+
+// Taking people out of a group never satisfies anyone.
+proof fn more_never_hurts(pledges: Pledges, few: Group, many: Group, name: Name) {
+  require every member in few { many.has(member) }
+  claim given(pledges, few) <= given(pledges, many)
+  claim if is_satisfied(name, pledges, few) { is_satisfied(name, pledges, many) }
+
+  sum_le(
+    pledges.entry_list(),
+    entry => if few.has(entry.key) { entry.value.amount.units } else { 0 },
+    entry => if many.has(entry.key) { entry.value.amount.units } else { 0 },
+  )
+}
+
+// One step of the search. Someone whom this group can't satisfy is in no group that supports
+// itself.
+pub proof fn setting_aside(pledges: Pledges, before: Group, after: Group, name: Name) {
+  require pledges.has(name), before.has(name), not is_satisfied(name, pledges, before)
+  require every member: Name { after.has(member) == (before.has(member) and member != name) }
+  require leaves_nobody_out(pledges, before)
+  claim leaves_nobody_out(pledges, after)
+  claim given(pledges, after) == given(pledges, before) - pledges[name].amount.units
+
+  prove every rival: Group {
+    if supports_itself(pledges, rival) { not rival.has(name) }
+  } by {
+    if supports_itself(pledges, rival) { more_never_hurts(pledges, rival, before, name) }
+  }
+}
