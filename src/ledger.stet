@@ -5,6 +5,7 @@ import ./money { Amount }
 import ./names { Name }
 import ./pledges { Group, Pledge, Pledges }
 import ./search
+import ./support { given, leaves_nobody_out, nobody_can_fund, supports_itself }
 
 pub type Title = Text where is_title(it), "has to be one line of text"
 
@@ -20,11 +21,33 @@ pub type Ledger {
   pub readonly pledges: Pledges,
   pub readonly seal: Seal?,
 }
+  // This is also tested on each ledger that's read, in case the file has been edited.
+  claim if @seal is some(seal) { is_fair(seal.group, @pledges, @goal) },
+    "the sealed group doesn't meet its conditions or the goal"
+
+  // Nothing is sealed twice, and what's sealed never changes.
+  claim every method {
+    if (old @seal) is not none { identical(self, old self) }
+  }
+
+fn is_fair(group: Group, pledges: Pledges, goal: Amount) -> Bool {
+  claim result == (supports_itself(pledges, group) and given(pledges, group) >= goal.units)
+
+  total = search.total_of(pledges, group)
+  total >= goal.units and group.all(name => search.is_supported(name, pledges, group, total))
+}
 
 pub Ledger is Json { is_saved = true }
 
 // What a member asks for.
 pub type Request = add(Pledge) | change(Pledge) | withdraw(account: Int)
+
+spec fn Request.account(self) -> Int {
+  match self {
+    :add(pledge) | :change(pledge) => pledge.account
+    :withdraw(account) => account
+  }
+}
 
 pub table Refusal | message: Str {
   already_pledged | "already has a different pledge. Use `change` to replace it"
@@ -45,6 +68,52 @@ pub fn Ledger.binds(self, name: Name) -> Bool { @seal is some(seal) and seal.gro
 // Carries out a member's request, or fails with a Refusal. Asking for what's already so succeeds,
 // so that a command that was interrupted can be run again.
 pub fn Ledger.apply(edit self, name: Name, request: Request, now: Moment) {
+  claim if fails { identical(self, old self) }
+  claim @title == old @title and @goal == old @goal
+
+  // A request that succeeds has taken effect, and a withdrawn pledge isn't in the seal.
+  claim if succeeds {
+    match request {
+      :add(pledge) | :change(pledge) => @pledges.get(name) == pledge
+      :withdraw(_) => if @seal is some(seal) {
+        not seal.group.has(name)
+      } else {
+        not @pledges.has(name)
+      }
+    }
+  }
+
+  // It touches nobody else's pledge, nor one that another account made.
+  claim every other: Name {
+    other == name or @pledges.get(other) == (old @pledges).get(other)
+  }
+
+  claim if (old @pledges).get(name) is some(current) and current.account != request.account() {
+    fails or identical(self, old self)
+  }
+
+  // It seals the largest group, and leaves the project open only if no group at all could fund it.
+  claim if succeeds and (old @seal) is none {
+    if @seal is some(seal) {
+      supports_itself(@pledges, seal.group)
+        and leaves_nobody_out(@pledges, seal.group)
+        and given(@pledges, seal.group) >= @goal.units
+    } else {
+      nobody_can_fund(@pledges, @goal)
+    }
+  }
+
+  // Until the seal, nobody is stuck with a pledge or kept from making one.
+  claim if (old @seal) is none {
+    spec is_mine =
+      (old @pledges).get(name) is some(current) and current.account == request.account()
+    match request {
+      :add(pledge) => if not (old @pledges).has(name) and not pledge.names(name) { succeeds }
+      :change(pledge) => if is_mine and not pledge.names(name) { succeeds }
+      :withdraw(_) => succeeds == is_mine
+    }
+  }
+
   if @refusal(name, request) is some(reason) { fail reason }
   if @seal is not none { return }
 
@@ -54,6 +123,7 @@ pub fn Ledger.apply(edit self, name: Name, request: Request, now: Moment) {
   }
 
   group = search.largest_group(@pledges)
+  proof support.largest_gives_most(@pledges, group)
   if search.total_of(@pledges, group) >= @goal.units { @seal = Seal { group, at: now } }
 }
 

@@ -242,3 +242,20 @@ test "whatever fails in a race, what members were told stays true" with scenario
     if status.starts_with("Well: sealed") { expect_notices() }
   })
 }
+
+test "a seal that was edited to break a condition or miss the goal isn't believed" with scenarios {
+  with_pledges(() => {
+    _ = iwill(sealing_pledge)
+    saved = read_file("well/ledger.json") else panic("it was just saved")
+    (from, to) = each(
+      (`"group":[`, `"group":["yaw",`),
+      (`"group":[`, `"group":["nobody",`),
+      (`"goal":1000`, `"goal":2000`),
+    )
+    remove_file("well/ledger.json")
+    write_file("well/ledger.json", saved.replace(from, to))
+    outcome = run_command("well status")
+    expect outcome.exit_code == 3
+      and outcome.stderr.contains("doesn't meet its conditions or the goal")
+  })
+}

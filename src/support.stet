@@ -1,5 +1,6 @@
 // What it means for pledges to support each other. The claims are stated in these terms, and the
 // program's own code uses none of them, so that one slip can't change both.
+import ./money { Amount }
 import ./names { Name }
 import ./pledges { Condition, Group, Pledges }
 
@@ -37,6 +38,12 @@ pub spec fn leaves_nobody_out(pledges: Pledges, group: Group) -> Bool {
   }
 }
 
+pub spec fn nobody_can_fund(pledges: Pledges, goal: Amount) -> Bool {
+  every rival: Group {
+    if supports_itself(pledges, rival) { given(pledges, rival) < goal.units }
+  }
+}
+
 // Taking people out of a group never satisfies anyone.
 proof fn more_never_hurts(pledges: Pledges, few: Group, many: Group, name: Name) {
   require every member in few { many.has(member) }
@@ -63,5 +70,15 @@ pub proof fn setting_aside(pledges: Pledges, before: Group, after: Group, name: 
     if supports_itself(pledges, rival) { not rival.has(name) }
   } by {
     if supports_itself(pledges, rival) { more_never_hurts(pledges, rival, before, name) }
+  }
+}
+
+// So if the largest group falls short of the goal, there's no need to try any other.
+pub proof fn largest_gives_most(pledges: Pledges, largest: Group) {
+  require leaves_nobody_out(pledges, largest)
+  claim every rival: Group {
+    if supports_itself(pledges, rival) { given(pledges, rival) <= given(pledges, largest) }
+  } by {
+    if supports_itself(pledges, rival) { more_never_hurts(pledges, rival, largest, "anyone") }
   }
 }
