@@ -20,6 +20,8 @@ pub data Notice { name: Name, text: Text }
 // A notice for everyone who had a pledge when the project was sealed, or none while it's open. They
 // depend on the ledger alone, so any later command can write the same ones again.
 pub fn notices(ledger: Ledger) -> List<Notice> {
+  claim if ledger.seal is none { result.is_empty() }
+
   seal = ledger.seal else return []
   total = search.total_of(ledger.pledges, seal.group)
   ledger.pledges.map((name, pledge) => Notice {

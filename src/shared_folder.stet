@@ -27,6 +27,10 @@ type Turn { folder: io.Folder, folder_lock: io.Lock, file_lock: io.File }
 // Waits for the other commands to finish. The lock on the folder holds even if someone deletes the
 // lock file, and the lock on the file is the one that a network disk passes on to other machines.
 fn take_turn(take folder: io.Folder) -> Turn {
+  claim if succeeds {
+    io.Folder.lock returned _ and io.File.lock returned _ and io.Folder.sync returned _
+  }
+
   // The folder's permissions decide who takes part. One member's umask mustn't lock out the rest.
   _ = ProcessControl.umask(0)
 
@@ -43,6 +47,8 @@ fn take_turn(take folder: io.Folder) -> Turn {
 // Replaces a file in one step. The new file is read-only, and the name is durable after the
 // folder's next sync. `Folder.save` won't do, since it refuses a file that another member owns.
 fn Turn.put(self, name: Str, contents: [u8]) {
+  claim before io.Folder.rename(_, _, _, _, _) { io.File.sync returned _ }
+
   @folder.remove(draft_file, durable: false)
   draft = @folder.create_new(draft_file, replacing: none, mode: 0o444)
   draft.add(contents)
@@ -58,6 +64,9 @@ fn Turn.load(self) -> Ledger {
 }
 
 fn Turn.save(self, ledger: Ledger) {
+  claim if succeeds { Turn.put returned _ and io.Folder.sync returned _ }
+  claim before io.Folder.sync(_, _) { Turn.put returned _ }
+
   {
     @put(ledger_file, "{json.encode(ledger)}\n")
     @folder.sync()
@@ -80,6 +89,9 @@ fn Turn.deliver(self, notice: Notice) {
 // Ends the turn, after writing any notices that are due. Every command ends so, which finishes the
 // work of one that was killed after its seal. One notice's failure doesn't hold back the others.
 fn Turn.finish(take self, take ledger: Ledger, refusal: Refusal? = none) -> Outcome {
+  claim identical(result.ledger, old ledger) and result.refusal == refusal
+  claim before Turn.deliver(_, _) { (old ledger).seal is not none }
+
   var notice_failure: io.Error? = none
   notices = report.notices(ledger)
   for notice in notices {
@@ -128,6 +140,26 @@ pub fn look(path: Path) -> Outcome {
 // locked from the read to the save, and the request and any seal are saved in one step. So a
 // withdrawal comes wholly before a seal or wholly after it.
 pub fn ask(path: Path, name: Name, request: Request) -> Outcome {
+  // A sealed ledger is never written again.
+  claim before Turn.save(_, _) { last Turn.load returned was and was.seal is none }
+
+  // The notices and the answer come from a ledger that was just saved, or else just read.
+  claim before Turn.finish(_, final, _) {
+    Turn.save(_, final) returned _
+      or (Turn.save never called and last Turn.load returned was and was == final)
+  }
+
+  claim if succeeds { Turn.finish(_, result.ledger, result.refusal) returned _ }
+
+  // A withdrawal that isn't refused has left the pledge out of that ledger, or out of its seal.
+  claim if succeeds and result.refusal is none and request is :withdraw(_) {
+    if result.ledger.seal is some(seal) {
+      not seal.group.has(name)
+    } else {
+      not result.ledger.pledges.has(name)
+    }
+  }
+
   turn = enter(path)
   found = turn.load()
   var ledger = copy found
