@@ -1,8 +1,11 @@
 // These tests run the real main on a simulated machine.
 import sim
+import system { Disks, FakeDisk }
 import tasks
+import unix { FakeProcess, ProcessControl }
 import server/scenarios { CommandResult, check_all_or_nothing, check_concurrent }
 import server/scenarios { power_loss, read_file, remove_file, run_command, write_file }
+import ./arguments { Member, Open, Terms }
 
 // Runs a test on a machine that has the folder "well", with no project in it yet.
 fn with_folder(scene: fn()) {
@@ -257,5 +260,35 @@ test "a seal that was edited to break a condition or miss the goal isn't believe
     outcome = run_command("well status")
     expect outcome.exit_code == 3
       and outcome.stderr.contains("doesn't meet its conditions or the goal")
+  })
+}
+
+// A simulated machine has only one account, so this test gives `run` a fake process of its own.
+test "another account can pledge and seal, but can't alter a pledge that isn't its own"
+    with Fs, Disk, Disks, FileInfo, FileControl = FakeDisk.new(),
+      Process, ProcessControl = FakeProcess.new() {
+  ama = Member { name: "ama" }
+  terms = Terms { givers: [], total: none, unconditional: true }
+  io.make_folders("well")
+  expect run("well", :open("Well", Open { goal: 100 })) == 0
+  expect run("well", :pledge(ama, 60, terms)) == 0
+
+  Process.own_user = 1001
+  Fs.user = 1001
+  expect run("well", :withdraw(ama)) == 1
+  expect run("well", :change(ama, 100, terms)) == 1
+  expect run("well", :pledge(Member { name: "kofi" }, 40, terms)) == 0
+  expect io.read_text("well/notice-ama.txt").ends_with("You owe 60.00.\n")
+}
+
+test "the largest amounts and odd names survive a save" with scenarios {
+  most = "92233720368547758.07"
+  with_folder(() => {
+    _ = iwill("open Well --goal {most}")
+    _ = iwill(`pledge 'a"\b' ` + "{most} --if ..={most}")
+    _ = iwill("pledge .. {most} --if-total {most}")
+    expect iwill("status").starts_with("Well: sealed, with 184,467,440,737,095,516.14 of")
+    expect notice(each("..", `a"\b`)) is some(text)
+      and text.ends_with("You owe 92,233,720,368,547,758.07.\n")
   })
 }

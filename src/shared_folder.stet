@@ -136,9 +136,9 @@ pub fn look(path: Path) -> Outcome {
   turn.finish(ledger)
 }
 
-// Carries out a member's request. Every pledge stays
-// locked from the read to the save, and the request and any seal are saved in one step. So a
-// withdrawal comes wholly before a seal or wholly after it.
+// Carries out a member's request. Every pledge stays locked from the read to the save, and the
+// request and any seal are saved in one step. So a withdrawal comes wholly before a seal or wholly
+// after it.
 pub fn ask(path: Path, name: Name, request: Request) -> Outcome {
   // A sealed ledger is never written again.
   claim before Turn.save(_, _) { last Turn.load returned was and was.seal is none }
