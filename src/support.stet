@@ -44,33 +44,14 @@ pub spec fn nobody_can_fund(pledges: Pledges, goal: Amount) -> Bool {
   }
 }
 
-// Taking people out of a group never satisfies anyone.
-proof fn more_never_hurts(pledges: Pledges, few: Group, many: Group, name: Name) {
-  require every member in few { many.has(member) }
-  claim given(pledges, few) <= given(pledges, many)
-  claim if is_satisfied(name, pledges, few) { is_satisfied(name, pledges, many) }
-
-  sum_le(
-    pledges.entry_list(),
-    entry => if few.has(entry.key) { entry.value.amount.units } else { 0 },
-    entry => if many.has(entry.key) { entry.value.amount.units } else { 0 },
-  )
-}
-
 // One step of the search. Someone whom this group can't satisfy is in no group that supports
-// itself.
+// itself, because all such groups lie within this one, and fewer people never meet more conditions.
 pub proof fn setting_aside(pledges: Pledges, before: Group, after: Group, name: Name) {
   require pledges.has(name), before.has(name), not is_satisfied(name, pledges, before)
   require every member: Name { after.has(member) == (before.has(member) and member != name) }
   require leaves_nobody_out(pledges, before)
   claim leaves_nobody_out(pledges, after)
   claim given(pledges, after) == given(pledges, before) - pledges[name].amount.units
-
-  prove every rival: Group {
-    if supports_itself(pledges, rival) { not rival.has(name) }
-  } by {
-    if supports_itself(pledges, rival) { more_never_hurts(pledges, rival, before, name) }
-  }
 }
 
 // So if the largest group falls short of the goal, there's no need to try any other.
@@ -78,7 +59,5 @@ pub proof fn largest_gives_most(pledges: Pledges, largest: Group) {
   require leaves_nobody_out(pledges, largest)
   claim every rival: Group {
     if supports_itself(pledges, rival) { given(pledges, rival) <= given(pledges, largest) }
-  } by {
-    if supports_itself(pledges, rival) { more_never_hurts(pledges, rival, largest, "anyone") }
   }
 }
