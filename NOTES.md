@@ -21,3 +21,22 @@ SPEC.md is silent on these. Each is followed by what the program does today.
 5. No pledge is sealed twice, and what is sealed never changes.
 6. Nobody's command loses or alters my pledge.
 7. I get a notice once the project is sealed, never before, and it says what I really owe.
+
+## Other rules
+- The whole of the largest group is sealed, for its full amounts, even if that's more than the goal.
+- Names ignore case and extra spaces, and are shown in lower case. Accents count. A name has at most
+  244 bytes, to fit in a file's name, and no `/`, `=` or invisible characters.
+- An amount is more than 0, with at most two decimal places and no commas. There's no currency.
+- A pledge with no conditions has to say `--unconditional`, since it could be binding at once.
+- A condition may name someone who hasn't pledged yet, but not the pledge's own member.
+- `pledge` doesn't replace a different pledge, and `change` doesn't create one.
+- Repeating an `open`, `pledge` or `change` that has taken effect succeeds and changes nothing. After
+  the seal, that's so only for a pledge that was sealed.
+- Withdrawing a name that has no pledge is refused, even the second time, so that a mistyped name is
+  never reported as withdrawn.
+- After the seal, withdrawing a pledge that was set aside succeeds, and it stays listed as not counted.
+- A project's title and goal can't be changed.
+- `open` needs a folder that exists, and refuses one with the sticky bit, such as /tmp.
+- A command waits for the locks for as long as another holds them. `status` takes them too, so it
+  doesn't work on a read-only disk.
+- A notice that's deleted or edited is written again by the next command.
