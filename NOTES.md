@@ -28,6 +28,8 @@ SPEC.md is silent on these. Each is followed by what the program does today.
   244 bytes, to fit in a file's name, and no `/`, `=` or invisible characters.
 - An amount is more than 0, with at most two decimal places and no commas. There's no currency.
 - A pledge with no conditions has to say `--unconditional`, since it could be binding at once.
+- Only `--if` may be repeated, and each one counts, even if two name the same member. Any other option
+  that's given twice, such as `--if-total` or `--goal`, is a mistake in the command line.
 - A condition may name someone who hasn't pledged yet, but not the pledge's own member.
 - `pledge` doesn't replace a different pledge, and `change` doesn't create one.
 - Repeating an `open`, `pledge` or `change` that has taken effect succeeds and changes nothing. After

@@ -64,7 +64,8 @@ fn run(path: Path, command: Command) -> u8 {
 }
 
 fn main() -> u8 {
-  options = cli.read<Options>("iwill") catch e { return cli.report(e) }
+  // By default a second --if-total would replace the first, and that condition would be lost.
+  options = cli.read<Options>("iwill", reject_repeats: true) catch e { return cli.report(e) }
   run(options.folder.path(), options.command) catch failure {
     match failure {
       Problem(problem) => explain(problem)

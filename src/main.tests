@@ -147,6 +147,21 @@ test "a bad pledge is a usage error, and changes nothing" with scenarios {
   })
 }
 
+// With only the last --if-total, Kofi would be bound although the total is far below 5,000.
+test "an option that's given twice is refused, and isn't overridden" with scenarios {
+  with_pledges(() => {
+    saved = read_file("well/ledger.json")
+    (arguments, option) = each(
+      ("pledge kofi 350 --if-total 5000 --if-total 1000", "--if-total"),
+      ("change esi 1000 --if-total 5000 --if-total 1000", "--if-total"),
+      ("open Well --goal 5000 --goal 1000", "--goal"),
+    )
+    expect run_command("well {arguments}")
+      == CommandResult { exit_code: 2, stderr: "iwill: {option} was given twice (see --help)\n" }
+    expect read_file("well/ledger.json") == saved
+  })
+}
+
 fn notice(name: Str) -> Text? { read_file("well/notice-{name}.txt") }
 
 // What the notices say once `sealing_pledge` has sealed the project.
