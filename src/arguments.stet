@@ -55,6 +55,15 @@ pub Giver is Shown {
 pub Giver is FromText {
   misfit = "has to be NAME or NAME=AMOUNT"
   fn read(text: Str) -> Giver? {
+    // An amount that can't be read is refused. It never turns into "gives anything".
+    claim if result is some(giver) {
+      if text.cut('=').1 is some(digits) {
+        giver.at_least is some(least) and Money.read(digits) == least
+      } else {
+        giver.at_least is none
+      }
+    }
+
     (typed, least) = text.cut('=')
     name = try names.parse(typed)
     digits = least else return Giver { name, at_least: none }
@@ -62,7 +71,19 @@ pub Giver is FromText {
   }
 }
 
+// These are the conditions that were typed: all of them, in order, and no others.
+pub spec fn Terms.are(self, conditions: [Condition]) -> Bool {
+  conditions.size == @givers.size + (if @total is none { 0 } else { 1 })
+    and (every at, giver in @givers { conditions[at] == :gives(giver.name, giver.at_least) })
+    and (if @total is some(least) { conditions.last() == Condition.total(least) })
+}
+
 pub fn Terms.pledge(self, amount: Amount, account: Int) -> Pledge {
+  claim result.amount == amount and result.account == account and @are(result.conditions)
+
+  // Nobody makes an unconditional pledge without saying so.
+  claim result.conditions.is_empty() == @unconditional
+
   var conditions = @givers.map(giver => Condition.gives(giver.name, giver.at_least))
   if @total is some(least) { conditions.push(:total(least)) }
   Pledge { amount, conditions, account }

@@ -147,6 +147,22 @@ test "a bad pledge is a usage error, and changes nothing" with scenarios {
   })
 }
 
+test "each of many conditions is enough to keep a pledge out" with scenarios {
+  givers = ["a", "b", "c", "d", "e"]
+  short = each(givers)
+  with_folder(() => {
+    _ = iwill("open Well --goal 100")
+    for name in givers {
+      _ = iwill("pledge {name} {if name == short { "1.99" } else { "2" }} --unconditional")
+    }
+
+    conditions = "--if a=2 --if b=2 --if-total 100 --if c=2 --if d=2 --if e=2 --if {short}"
+    expect iwill("pledge ama 100 {conditions}")
+      .ends_with(": set aside until {short} gives at least 2.00\n")
+    expect iwill("change {short} 2 --unconditional").starts_with("Well: sealed, with 110.00 of")
+  })
+}
+
 // With only the last --if-total, Kofi would be bound although the total is far below 5,000.
 test "an option that's given twice is refused, and isn't overridden" with scenarios {
   with_pledges(() => {
