@@ -5,7 +5,7 @@ import ./money { Amount }
 import ./names { Name }
 import ./pledges { Group, Pledge, Pledges }
 import ./search
-import ./support { given, leaves_nobody_out, nobody_can_fund, supports_itself }
+import ./support { depends_on, given, leaves_nobody_out, nobody_can_fund, supports_itself }
 
 pub type Title = Text where is_title(it), "has to be one line of text"
 
@@ -103,16 +103,27 @@ pub fn Ledger.apply(edit self, name: Name, request: Request, now: Moment) {
     }
   }
 
-  // Until the seal, nobody is stuck with a pledge or kept from making one.
+  // Until the seal, nobody is stuck with a pledge or kept from making one. `add` never replaces a
+  // different pledge, and `change` never brings back one that was withdrawn.
   claim if (old @seal) is none {
-    spec is_mine =
-      (old @pledges).get(name) is some(current) and current.account == request.account()
+    spec current = (old @pledges).get(name)
+    spec is_mine = current is some(pledge) and pledge.account == request.account()
     match request {
-      :add(pledge) => if not (old @pledges).has(name) and not pledge.names(name) { succeeds }
-      :change(pledge) => if is_mine and not pledge.names(name) { succeeds }
+      :add(pledge) =>
+        succeeds == ((current is none or current == pledge) and not depends_on(pledge, name))
+      :change(pledge) => succeeds == (is_mine and not depends_on(pledge, name))
       :withdraw(_) => succeeds == is_mine
     }
   }
+
+  // After the seal, a pledge is only acknowledged if it's binding. A refusal that says whether it
+  // is, is right.
+  claim if (old @seal) is some(seal) and succeeds and request is not :withdraw(_) {
+    seal.group.has(name)
+  }
+
+  claim if fails Refusal.sealed { (old @seal) is some(seal) and seal.group.has(name) }
+  claim if fails Refusal.closed { (old @seal) is some(seal) and not seal.group.has(name) }
 
   if @refusal(name, request) is some(reason) { fail reason }
   if @seal is not none { return }

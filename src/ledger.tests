@@ -1,4 +1,4 @@
-import ./model { Offer, Person, Target }
+import ./model { Action, Project, Target }
 import ./pledges { Condition }
 
 fn Ledger.ask(edit self, name: Name, request: Request) { @apply(name, request, Moment.epoch()) }
@@ -62,30 +62,18 @@ test "after the seal, nothing changes" {
   expect ledger == funded()
 }
 
-type Step = add(Offer) | change(Offer) | withdraw(Person)
-
-test "any run of requests ends as the model says" (goal: Target, steps: List<Step>) {
-  var ledger = Ledger.new("Well", model.whole(goal))
-  var standing = Pledges(), sealed: Group? = none
-  for step in steps {
-    (name, request) = match step {
-      :add(new) => (new.person.member(), Request.add(new.pledge()))
-      :change(new) => (new.person.member(), Request.change(new.pledge()))
-      :withdraw(person) => (person.member(), Request.withdraw(0))
+test "any run of requests, from any accounts, goes as the model says" (
+  goal: Target,
+  actions: List<Action>,
+) {
+  var ledger = Ledger.new("Well", model.whole(goal)), project = Project { goal }
+  for action in actions {
+    var refusal: Refusal? = none
+    ledger.ask(action.step.person().member(), action.step.request(action.account())) catch reason {
+      refusal = reason
     }
 
-    ledger.ask(name, request) catch _ {}  // The model decides for itself what takes effect.
-    if sealed is none {
-      match request {
-        :add(new) => if not standing.has(name) and not new.names(name) { standing[name] = new }
-        :change(new) => if standing.has(name) and not new.names(name) { standing[name] = new }
-        :withdraw(_) => _ = standing.swap_remove(name)
-      }
-
-      best = model.best_group(standing)
-      if model.cents_from(standing, best.keys()) >= goal * 100 { sealed = best }
-    }
-
-    expect ledger.pledges == standing and ledger.seal?.group == sealed
+    expect refusal == project.take_step(action.step, action.account())
+    expect ledger.pledges == project.pledges and ledger.seal?.group == project.sealed
   }
 }

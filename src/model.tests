@@ -1,5 +1,6 @@
-// A slow, plain version of the rules, written from SPEC.md, and small pledges to try it on. It
-// calls none of the program's logic.
+// A slow, plain version of the rules, written from SPEC.md and NOTES.md, and small pledges to try
+// it on. It calls none of the program's logic.
+import ./ledger { Refusal, Request }
 import ./money { Amount }
 import ./names { Name }
 import ./pledges { Condition, Group, Pledge, Pledges }
@@ -9,24 +10,44 @@ pub type Person = ama | kofi | esi | yaw | abena
 pub type Small = Int where 1 <= it <= 4
 pub type Target = Int where 1 <= it <= 12
 pub type Wish = gives(Person, Small?) | total(Target)
-pub data Offer { person: Person, amount: Small, first: Wish?, second: Wish? }
+pub type Wishes = List<Wish> where it.size <= 4
+pub data Offer { person: Person, amount: Small, wishes: Wishes }
+
+pub type Step = add(Offer) | change(Offer) | withdraw(Person)
+pub data Action { step: Step, actor: Actor }
+pub type Actor = Int where 0 <= it <= 3
 
 pub fn Person.member(self) -> Name { Name.of(@name) else panic("it's a plain word") }
 
 pub fn whole(amount: Int) -> Amount { Amount.units(amount * 100) }
 
-pub fn Offer.pledge(self) -> Pledge {
-  var conditions = List<Condition>()
-  for wish in [@first, @second] {
-    match wish {
-      some(:gives(person, least)) =>
-        conditions.push(:gives(person.member(), least.map(n => whole(n))))
-      some(:total(least)) => conditions.push(:total(whole(least)))
-      none => {}
-    }
-  }
+pub fn Offer.pledge(self, account: Int = 0) -> Pledge {
+  conditions = @wishes.map(wish => match wish {
+    :gives(person, least) => Condition.gives(person.member(), least.map(n => whole(n)))
+    :total(least) => Condition.total(whole(least))
+  })
 
-  Pledge { amount: whole(@amount), conditions, account: 0 }
+  Pledge { amount: whole(@amount), conditions, account }
+}
+
+pub fn Step.person(self) -> Person {
+  match self {
+    :add(offer) | :change(offer) => offer.person
+    :withdraw(person) => person
+  }
+}
+
+pub fn Step.request(self, account: Int) -> Request {
+  match self {
+    :add(offer) => :add(offer.pledge(account))
+    :change(offer) => :change(offer.pledge(account))
+    :withdraw(_) => :withdraw(account)
+  }
+}
+
+// Most steps come from one account, so that most changes and withdrawals take effect.
+pub fn Action.account(self) -> Int {
+  if @actor == 3 { 1001 } else { 0 }
 }
 
 pub fn cents_from(pledges: Pledges, members: [Name]) -> Int {
@@ -48,4 +69,48 @@ pub fn best_group(pledges: Pledges) -> Group {
   best = subsets.filter(subset => is_content(pledges, subset)).max_by(subset => subset.size)
     else panic("the empty group is always content")
   Set.of(best)
+}
+
+pub data Project { goal: Target, pledges: Pledges = Map(), sealed: Group? = none }
+
+// Takes a step, or returns why it's refused.
+pub fn Project.take_step(edit self, step: Step, account: Int) -> Refusal? {
+  name = step.person().member()
+  refusal = @refusal(step, account)
+  if refusal is not none or @sealed is not none { return refusal }
+
+  match step {
+    :add(offer) | :change(offer) => @pledges[name] = offer.pledge(account)
+    :withdraw(_) => @pledges.retain((member, _) => member != name)
+  }
+
+  best = best_group(@pledges)
+  if cents_from(@pledges, best.keys()) >= @goal * 100 { @sealed = best }
+  none
+}
+
+fn Project.refusal(self, step: Step, account: Int) -> Refusal? {
+  name = step.person().member()
+  current = @pledges.get(name)
+  is_bound = @sealed is some(group) and group.has(name)
+  is_foreign = current is some(pledge) and pledge.account != account
+  if step is :add(offer) | :change(offer) {
+    is_repeat = current == offer.pledge(account)
+    if is_bound {
+      return if is_repeat { none } else { :sealed }
+    }
+
+    if @sealed is not none { return :closed }
+    if offer.wishes.any(wish => wish is :gives(other, _) and other == offer.person) {
+      return :depends_on_self
+    }
+
+    if step is :add(_) and not is_foreign {
+      return if current is none or is_repeat { none } else { :already_pledged }
+    }
+  }
+
+  if current is none { return :no_pledge }
+  if is_bound { return :sealed }
+  if is_foreign { :other_account } else { none }
 }

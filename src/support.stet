@@ -2,7 +2,7 @@
 // program's own code uses none of them, so that one slip can't change both.
 import ./money { Amount }
 import ./names { Name }
-import ./pledges { Condition, Group, Pledges }
+import ./pledges { Condition, Group, Pledge, Pledges }
 
 // What the group gives together, in cents.
 pub spec fn given(pledges: Pledges, group: Group) -> Int {
@@ -15,6 +15,16 @@ pub spec fn holds(condition: Condition, pledges: Pledges, group: Group) -> Bool 
     :gives(name, some(least)) =>
       group.has(name) and pledges.has(name) and pledges[name].amount >= least
     :total(least) => given(pledges, group) >= least.units
+  }
+}
+
+// One of the pledge's conditions is that this member gives.
+pub spec fn depends_on(pledge: Pledge, member: Name) -> Bool {
+  any condition in pledge.conditions {
+    match condition {
+      :gives(name, _) => name == member
+      :total(_) => false
+    }
   }
 }
 
