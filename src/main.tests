@@ -214,6 +214,33 @@ test "everyone with a pledge gets a notice at the seal, and not before" with sce
   })
 }
 
+// Each of these pledges is left out by `sealing_pledge` for a different reason.
+table LeftOut | terms: Str                    | shown: Str {
+  no_pledge   | "--if abena"                  | "abena gives"
+  set_aside   | "--if yaw"                    | "yaw gives"
+  too_little  | "--if esi=250.51"             | "esi gives at least 250.51"
+  total       | "--if-total 1007.51"          | "the total reaches 1,007.51"
+  total_only  | "--if esi --if-total 1007.51" | "esi gives and the total reaches 1,007.51"
+}
+
+test "someone who was set aside owes nothing, whatever the reason" with scenarios {
+  reason = each(LeftOut.all)
+  with_pledges(() => {
+    _ = iwill("pledge adjoa 7 {reason.terms}")
+    _ = iwill(sealing_pledge)
+    expect notice("adjoa") == """
+      To adjoa
+
+      Well was funded on 2027-03-01 (UTC).
+      3 members will give 1,000.50 toward its goal of 1,000.00.
+
+      Your pledge was 7.00 if {reason.shown}.
+      Its conditions weren't met, so it isn't counted. You owe nothing.
+
+      """
+  })
+}
+
 test "any later command restores a notice that was lost or altered" with scenarios {
   with_pledges(() => {
     _ = iwill(sealing_pledge)

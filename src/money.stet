@@ -22,3 +22,8 @@ expect show_total(i128(Int.max_value()) * 2) == "184,467,440,737,095,516.14"
 test "a total of one amount looks like that amount" (amount: Amount) {
   expect show_total(amount.units) == show(amount)
 }
+
+// The claims on notices and on `status` take `show` on trust.
+test "an amount is shown to the cent" (amount: Amount) {
+  expect show(amount).replace(",", "") == "{amount.units / 100}.{(amount.units % 100).zero_pad(2)}"
+}

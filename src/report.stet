@@ -17,10 +17,24 @@ pub fn receipt(ledger: Ledger, name: Name) -> Text {
 
 pub data Notice { name: Name, text: Text }
 
+// The text is addressed to this member, and its last line says what the seal binds them to.
+pub spec fn says_what_is_owed(text: Str, ledger: Ledger, name: Name) -> Bool {
+  ledger.seal is some(seal)
+    and ledger.pledges.get(name) is some(pledge)
+    and text.starts_with("To {name}\n")
+    and if seal.group.has(name) {
+      text.ends_with("\nIt is sealed and binding. You owe {money.show(pledge.amount)}.\n")
+    } else {
+      text.ends_with("\nIts conditions weren't met, so it isn't counted. You owe nothing.\n")
+    }
+}
+
 // A notice for everyone who had a pledge when the project was sealed, or none while it's open. They
 // depend on the ledger alone, so any later command can write the same ones again.
 pub fn notices(ledger: Ledger) -> List<Notice> {
   claim if ledger.seal is none { result.is_empty() }
+  claim if ledger.seal is not none { result.map(notice => notice.name) == ledger.pledges.keys() }
+  claim every notice in result { says_what_is_owed(notice.text, ledger, notice.name) }
 
   seal = ledger.seal else return []
   total = search.total_of(ledger.pledges, seal.group)
@@ -31,6 +45,10 @@ pub fn notices(ledger: Ledger) -> List<Notice> {
 }
 
 fn letter(ledger: Ledger, seal: Seal, total: Total, name: Name, pledge: Pledge) -> Text {
+  claim if identical(ledger.seal, seal) and ledger.pledges.get(name) == pledge {
+    says_what_is_owed(result, ledger, name)
+  }
+
   verdict = if seal.group.has(name) {
     "It is sealed and binding. You owe {money.show(pledge.amount)}."
   } else {
