@@ -32,7 +32,7 @@ fn explain(problem: Problem) -> u8 {
 
 // The locks are released by now, so a slow reader of the output holds nobody up.
 fn show(outcome: Outcome) -> u8 {
-  Console.print(report.status(outcome.ledger).trim_end())
+  Console.print(report.status(outcome.ledger).join("\n"))
   check_notices(outcome)
 }
 
@@ -43,7 +43,7 @@ fn ask(path: Path, name: Name, request: Request) -> u8 {
     return complain(:refused, "{name} {reason.message}")
   }
 
-  Console.print(report.receipt(outcome.ledger, name).trim_end())
+  Console.print(report.receipt(outcome.ledger, name).join("\n"))
   check_notices(outcome)
 }
 

@@ -226,8 +226,10 @@ table LeftOut | terms: Str                    | shown: Str {
 test "someone who was set aside owes nothing, whatever the reason" with scenarios {
   reason = each(LeftOut.all)
   with_pledges(() => {
-    _ = iwill("pledge adjoa 7 {reason.terms}")
+    line = "  adjoa: 7.00 if {reason.shown}: "
+    expect iwill("pledge adjoa 7 {reason.terms}").contains("\n{line}set aside until ")
     _ = iwill(sealing_pledge)
+    expect iwill(each("status", "withdraw adjoa")).lines().has("{line}not counted")
     expect notice("adjoa") == """
       To adjoa
 

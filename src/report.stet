@@ -5,14 +5,52 @@ import ./money { Total }
 import ./names { Name }
 import ./pledges { Condition, Group, Pledge }
 import ./search
+import ./support { can_be_in, given, leaves_nobody_out, supports_itself }
 
-// The project, and every pledge in order of name.
-pub fn status(ledger: Ledger) -> Text { summary(ledger, ledger.pledges.keys().sorted()) }
+// The line says whether the project is sealed, and if so, how much is binding.
+spec fn says_if_sealed(line: Str, ledger: Ledger) -> Bool {
+  if ledger.seal is some(seal) {
+    any total: Total {
+      total == given(ledger.pledges, seal.group)
+        and line.starts_with("{ledger.title}: sealed, with {money.show_total(total)} of ")
+    }
+  } else {
+    line.starts_with("{ledger.title}: open, ")
+  }
+}
 
-// The project, and where one member stands after a request.
-pub fn receipt(ledger: Ledger, name: Name) -> Text {
-  if ledger.pledges.has(name) { return summary(ledger, [name]) }
-  summary(ledger, []) + "  {name}: withdrawn\n"
+// The line shows this member's pledge, and says whether it counts.
+spec fn says_where_they_stand(line: Str, ledger: Ledger, name: Name) -> Bool {
+  pledge = ledger.pledges.get(name) else return line == "  {name}: withdrawn"
+  start = "  {name}: {terms(pledge)}: "
+  if ledger.seal is some(seal) {
+    line == start + if seal.group.has(name) { "sealed" } else { "not counted" }
+  } else if can_be_in(ledger.pledges, name) {
+    line == start + "supported"
+  } else {
+    line.starts_with(start + "set aside until ")
+  }
+}
+
+// The lines are about the project, and then about each of these members.
+pub spec fn reports_on(lines: [Text], ledger: Ledger, members: [Name]) -> Bool {
+  lines.size == 1 + members.size
+    and says_if_sealed(lines[0], ledger)
+    and every at, name in members { says_where_they_stand(lines[1 + at], ledger, name) }
+}
+
+// A line for the project, and one for every pledge in order of name.
+pub fn status(ledger: Ledger) -> List<Text> {
+  claim reports_on(result, ledger, ledger.pledges.keys().sorted())
+
+  summary(ledger, ledger.pledges.keys().sorted())
+}
+
+// A line for the project, and one for where this member stands after a request.
+pub fn receipt(ledger: Ledger, name: Name) -> List<Text> {
+  claim reports_on(result, ledger, [name])
+
+  summary(ledger, [name])
 }
 
 pub data Notice { name: Name, text: Text }
@@ -67,21 +105,37 @@ fn letter(ledger: Ledger, seal: Seal, total: Total, name: Name, pledge: Pledge) 
     """
 }
 
-fn summary(ledger: Ledger, members: [Name]) -> Text {
+fn summary(ledger: Ledger, members: [Name]) -> List<Text> {
+  claim reports_on(result, ledger, members)
+
   group = if ledger.seal is some(seal) { seal.group } else { search.largest_group(ledger.pledges) }
   total = search.total_of(ledger.pledges, group)
+  [headline(ledger, total)] + members.map(name => line_about(ledger, name, group, total))
+}
+
+fn headline(ledger: Ledger, total: Total) -> Text {
+  proved require if ledger.seal is some(seal) { total == given(ledger.pledges, seal.group) }
+  claim says_if_sealed(result, ledger)
+
   progress = "{money.show_total(total)} of {money.show(ledger.goal)}"
-  var text = if ledger.seal is none {
-    "{ledger.title}: open, with {progress} supported\n"
+  if ledger.seal is none {
+    "{ledger.title}: open, with {progress} supported"
   } else {
-    "{ledger.title}: sealed, with {progress} binding\n"
+    "{ledger.title}: sealed, with {progress} binding"
+  }
+}
+
+fn line_about(ledger: Ledger, name: Name, group: Group, total: Total) -> Text {
+  proved require if ledger.seal is some(seal) {
+    group == seal.group
+  } else {
+    supports_itself(ledger.pledges, group) and leaves_nobody_out(ledger.pledges, group)
   }
 
-  for name in members {
-    text.add("  {name}: {terms(ledger.pledges[name])}: {standing(ledger, name, group, total)}\n")
-  }
+  claim says_where_they_stand(result, ledger, name)
 
-  text
+  pledge = ledger.pledges.get(name) else return "  {name}: withdrawn"
+  "  {name}: {terms(pledge)}: {standing(ledger, name, group, total)}"
 }
 
 fn standing(ledger: Ledger, name: Name, group: Group, total: Total) -> Text {
@@ -101,6 +155,12 @@ fn standing(ledger: Ledger, name: Name, group: Group, total: Total) -> Text {
 }
 
 fn terms(pledge: Pledge) -> Text {
+  claim if pledge.conditions.is_empty() {
+    result == money.show(pledge.amount)
+  } else {
+    result.starts_with("{money.show(pledge.amount)} if ")
+  }
+
   amount = money.show(pledge.amount)
   if pledge.conditions.is_empty() { amount } else { "{amount} if {list(pledge.conditions)}" }
 }

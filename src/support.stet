@@ -48,6 +48,11 @@ pub spec fn leaves_nobody_out(pledges: Pledges, group: Group) -> Bool {
   }
 }
 
+// This member is in some group that supports itself.
+pub spec fn can_be_in(pledges: Pledges, name: Name) -> Bool {
+  any group: Group { supports_itself(pledges, group) and group.has(name) }
+}
+
 pub spec fn nobody_can_fund(pledges: Pledges, goal: Amount) -> Bool {
   every rival: Group {
     if supports_itself(pledges, rival) { given(pledges, rival) < goal.units }
