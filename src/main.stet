@@ -9,6 +9,32 @@ import ./names { Name }
 import ./report
 import ./shared_folder { Outcome, Problem }
 
+// These rules cover every command, including any that's added later.
+
+// A command takes the locks once and doesn't let go of them, so it reads and saves in one turn.
+claim before shared_folder.take_turn(_) { shared_folder.take_turn never called }
+claim before shared_folder.Turn.load(_) { shared_folder.take_turn returned _ }
+claim before shared_folder.Turn.has_ledger(_) { shared_folder.take_turn returned _ }
+claim never uses io.File.unlock
+
+// A ledger is saved only where there's none, or over one that was just read and isn't sealed.
+claim before shared_folder.Turn.save(_, _) {
+  shared_folder.Turn.save never called
+    and (last shared_folder.Turn.has_ledger returned false
+      or (last shared_folder.Turn.load returned was and was.seal is none))
+}
+
+// There's no other way to change a file.
+claim never uses shared_folder.Turn.put except [shared_folder.Turn.save, shared_folder.Turn.deliver]
+
+claim never uses files except [
+  files.read,
+  io.Folder.open_to_edit,
+  io.Folder.sync,
+  shared_folder.take_turn,
+  shared_folder.Turn.put,
+]
+
 table Exit      | code: u8 {
   refused       | 1
   folder_failed | 3

@@ -124,6 +124,16 @@ test "a withdrawal lets down those who counted on it" with scenarios {
   })
 }
 
+test "opening the project again keeps its pledges and its seal" with scenarios {
+  with_pledges(() => {
+    _ = iwill(each("status", sealing_pledge))
+    saved = read_file("well/ledger.json")
+    expect iwill("open Well --goal 1000") == iwill("status")
+    expect_refusal("open Well --goal 5", "this folder already has another project")
+    expect read_file("well/ledger.json") == saved
+  })
+}
+
 test "a mistyped name isn't reported as withdrawn" with scenarios {
   with_pledges(() => expect_refusal("withdraw amma", "amma has no pledge"))
 }

@@ -31,6 +31,18 @@ fn take_turn(take folder: io.Folder) -> Turn {
     io.Folder.lock returned _ and io.File.lock returned _ and io.Folder.sync returned _
   }
 
+  // Both locks are exclusive, and are held before the folder is synced.
+  claim before io.Folder.lock(_, _, is_shared) { not is_shared }
+  claim before io.File.lock(_, _, is_shared) { not is_shared }
+  claim before io.Folder.sync(_, _) { io.Folder.lock returned _ and io.File.lock returned _ }
+  claim before io.Folder.open_to_write(_, file, _, _, _) { file == lock_file }
+  claim never uses files except [
+    io.Folder.lock,
+    io.Folder.open_to_write,
+    io.File.lock,
+    io.Folder.sync,
+  ]
+
   // The folder's permissions decide who takes part. One member's umask mustn't lock out the rest.
   _ = ProcessControl.umask(0)
 
@@ -49,6 +61,22 @@ fn take_turn(take folder: io.Folder) -> Turn {
 fn Turn.put(self, name: Str, contents: [u8]) {
   claim before io.Folder.rename(_, _, _, _, _) { io.File.sync returned _ }
 
+  // Only the draft is written or removed, and it's synced once it has all of the contents.
+  claim before io.Folder.remove(_, file, _) { file == draft_file }
+  claim before io.Folder.create_new(_, file, _, _, _) { file == draft_file }
+  claim before io.File.add(_, added) { added == contents and io.File.add never called }
+  claim before io.File.sync(_) { io.File.add returned _ }
+  claim before io.Folder.rename(_, from, to, _, _) { from == draft_file and to == name }
+  claim if succeeds { io.Folder.rename returned _ }
+  claim never uses files except [
+    io.Folder.remove,
+    io.Folder.create_new,
+    io.File.add,
+    io.File.sync,
+    io.File.close,
+    io.Folder.rename,
+  ]
+
   @folder.remove(draft_file, durable: false)
   draft = @folder.create_new(draft_file, replacing: none, mode: 0o444)
   draft.add(contents)
@@ -57,7 +85,20 @@ fn Turn.put(self, name: Str, contents: [u8]) {
   @folder.rename(draft_file, name, durable: false)
 }
 
+// Unlike an earlier look, this answer holds until the turn ends.
+fn Turn.has_ledger(self) -> Bool {
+  claim if succeeds { io.Folder.exists(_, ledger_file) returned result }
+
+  @folder.exists(ledger_file)
+}
+
 fn Turn.load(self) -> Ledger {
+  claim if succeeds {
+    any io.Folder.read(_, file, _) returned saved {
+      file == ledger_file and json.means_as_saved(json.unmarked(saved), result)
+    }
+  }
+
   json.decode_saved<Ledger>(@folder.read(ledger_file)) catch json.Error(e) {
     fail Problem.damaged(e)
   }
@@ -66,6 +107,9 @@ fn Turn.load(self) -> Ledger {
 fn Turn.save(self, ledger: Ledger) {
   claim if succeeds { Turn.put returned _ and io.Folder.sync returned _ }
   claim before io.Folder.sync(_, _) { Turn.put returned _ }
+  claim before Turn.put(_, file, saved) {
+    file == ledger_file and json.means_as_saved(saved, ledger)
+  }
 
   {
     @put(ledger_file, "{json.encode(ledger)}\n")
@@ -107,13 +151,19 @@ fn Turn.finish(take self, take ledger: Ledger, refusal: Refusal? = none) -> Outc
 
 // Starts a project in a folder. It succeeds if that very project is already there.
 pub fn create(path: Path, project: Ledger) -> Outcome {
+  // It never saves over a ledger that's there, even one that can't be read.
+  claim before Turn.save(_, ledger) { last Turn.has_ledger returned false and ledger == project }
+  claim if succeeds {
+    result.ledger.title == project.title and result.ledger.goal == project.goal
+  }
+
   folder = io.Folder.open_to_edit(path)
 
   // In a sticky folder, such as /tmp, one member can't replace a ledger that another has saved.
   if (file_details.metadata_of(folder).mode & 0o1000) != 0 { fail Problem.sticky_folder }
 
   turn = take_turn(folder)
-  if not turn.folder.exists(ledger_file) {
+  if not turn.has_ledger() {
     turn.save(project)
     return turn.finish(project)
   }
