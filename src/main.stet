@@ -24,6 +24,16 @@ claim before shared_folder.Turn.save(_, _) {
       or (last shared_folder.Turn.load returned was and was.seal is none))
 }
 
+// Notices come only from the ledger that was just saved, or else just read.
+claim never uses shared_folder.Turn.deliver except [shared_folder.Turn.finish]
+
+claim before shared_folder.Turn.finish(_, final, _) {
+  shared_folder.Turn.save(_, final) returned _
+    or (shared_folder.Turn.save never called
+      and last shared_folder.Turn.load returned was
+      and was == final)
+}
+
 // There's no other way to change a file.
 claim never uses shared_folder.Turn.put except [shared_folder.Turn.save, shared_folder.Turn.deliver]
 

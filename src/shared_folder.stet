@@ -5,7 +5,7 @@ import json
 import unix { ProcessControl }
 import ./ledger { Ledger, Refusal, Request }
 import ./names { Name }
-import ./report { Notice }
+import ./report { Notice, says_what_is_owed }
 
 const ledger_file = "ledger.json"
 const lock_file = "ledger.lock"
@@ -120,6 +120,15 @@ fn Turn.save(self, ledger: Ledger) {
 }
 
 fn Turn.deliver(self, notice: Notice) {
+  // It writes only this member's file, so never the ledger. If it succeeds, that file has the text.
+  spec own_file = "notice-{notice.name}.txt"
+  claim before Turn.put(_, name, text) { name == own_file and text == notice.text.bytes }
+  claim if succeeds {
+    Turn.put returned _ or any io.Folder.read(_, name, _) returned text {
+      name == own_file and text == notice.text.bytes
+    }
+  }
+
   file = "notice-{notice.name}.txt"
 
   // Whatever else has that name isn't this notice, so it's replaced even if it can't be read.
@@ -135,6 +144,14 @@ fn Turn.deliver(self, notice: Notice) {
 fn Turn.finish(take self, take ledger: Ledger, refusal: Refusal? = none) -> Outcome {
   claim identical(result.ledger, old ledger) and result.refusal == refusal
   claim before Turn.deliver(_, _) { (old ledger).seal is not none }
+  claim before Turn.deliver(_, notice) { says_what_is_owed(notice.text, old ledger, notice.name) }
+
+  // Unless it reports a failure, everyone with a pledge in a sealed ledger has their notice.
+  claim if result.notice_failure is none and (old ledger).seal is not none {
+    every name, _ in (old ledger).pledges {
+      any Turn.deliver(_, notice) returned _ { notice.name == name }
+    }
+  }
 
   var notice_failure: io.Error? = none
   notices = report.notices(ledger)
@@ -153,6 +170,7 @@ fn Turn.finish(take self, take ledger: Ledger, refusal: Refusal? = none) -> Outc
 pub fn create(path: Path, project: Ledger) -> Outcome {
   // It never saves over a ledger that's there, even one that can't be read.
   claim before Turn.save(_, ledger) { last Turn.has_ledger returned false and ledger == project }
+  claim if succeeds { Turn.finish returned result }
   claim if succeeds {
     result.ledger.title == project.title and result.ledger.goal == project.goal
   }
@@ -181,6 +199,9 @@ fn enter(path: Path) -> Turn {
 }
 
 pub fn look(path: Path) -> Outcome {
+  claim never uses Turn.save
+  claim if succeeds { Turn.finish returned result }
+
   turn = enter(path)
   ledger = turn.load()
   turn.finish(ledger)
@@ -199,7 +220,9 @@ pub fn ask(path: Path, name: Name, request: Request) -> Outcome {
       or (Turn.save never called and last Turn.load returned was and was == final)
   }
 
-  claim if succeeds { Turn.finish(_, result.ledger, result.refusal) returned _ }
+  claim if succeeds {
+    Turn.finish(_, result.ledger, result.refusal) returned result
+  }
 
   // A withdrawal that isn't refused has left the pledge out of that ledger, or out of its seal.
   claim if succeeds and result.refusal is none and request is :withdraw(_) {
