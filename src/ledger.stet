@@ -42,7 +42,7 @@ pub Ledger is Json { is_saved = true }
 // What a member asks for.
 pub type Request = add(Pledge) | change(Pledge) | withdraw(account: Int)
 
-spec fn Request.account(self) -> Int {
+pub spec fn Request.account(self) -> Int {
   match self {
     :add(pledge) | :change(pledge) => pledge.account
     :withdraw(account) => account

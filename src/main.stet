@@ -45,6 +45,33 @@ claim never uses files except [
   shared_folder.Turn.put,
 ]
 
+// A project starts with the goal that was typed, and with nobody in it.
+claim before shared_folder.create(_, project) {
+  project.pledges.is_empty()
+    and project.seal is none
+    and any cli.read<Options>(_, _, _, _, _) returned options {
+      options.command is :open(title, open) and project.title == title and project.goal == open.goal
+    }
+}
+
+// A request is the one that was typed, and is made for the account that's running the command.
+claim before shared_folder.ask(_, name, request) {
+  Process.user returned request.account()
+    and any cli.read<Options>(_, _, _, _, _) returned options {
+      asks_for(options.command, name, request)
+    }
+}
+
+spec fn asks_for(command: Command, name: Name, request: Request) -> Bool {
+  match (command, request) {
+    (:pledge(member, amount, terms), :add(pledge))
+      | (:change(member, amount, terms), :change(pledge)) =>
+        member.name == name and pledge.amount == amount and terms.are(pledge.conditions)
+    (:withdraw(member), :withdraw(_)) => member.name == name
+    else => false
+  }
+}
+
 table Exit      | code: u8 {
   refused       | 1
   folder_failed | 3
@@ -66,13 +93,43 @@ fn explain(problem: Problem) -> u8 {
   }
 }
 
+spec fn is_report(text: Str, ledger: Ledger, members: [Name]) -> Bool {
+  any lines: List<Text> {
+    text == lines.join("\n") and report.reports_on(lines, ledger, members)
+  }
+}
+
 // The locks are released by now, so a slow reader of the output holds nobody up.
 fn show(outcome: Outcome) -> u8 {
+  claim result == if outcome.notice_failure is none { 0 } else { 4 }
+  claim before Console.print(text) {
+    is_report(text, outcome.ledger, outcome.ledger.pledges.keys().sorted())
+  }
+
   Console.print(report.status(outcome.ledger).join("\n"))
   check_notices(outcome)
 }
 
+// The exit code that README.md promises.
+spec fn promised_code(outcome: Outcome) -> Int {
+  if outcome.refusal is not none { return 1 }
+  if outcome.notice_failure is none { 0 } else { 4 }
+}
+
 fn ask(path: Path, name: Name, request: Request) -> u8 {
+  claim if succeeds {
+    any shared_folder.ask(_, member, asked) returned outcome {
+      member == name and asked == request and result == promised_code(outcome)
+    }
+  }
+
+  // A refused request gets no receipt.
+  claim before Console.print(text) {
+    last shared_folder.ask returned outcome
+      and outcome.refusal is none
+      and is_report(text, outcome.ledger, [name])
+  }
+
   outcome = shared_folder.ask(path, name, request)
   if outcome.refusal is some(reason) {
     _ = check_notices(outcome)
@@ -100,6 +157,18 @@ fn run(path: Path, command: Command) -> u8 {
 }
 
 fn main() -> u8 {
+  claim before cli.read<Options>(_, _, _, rejects_repeats, _) { rejects_repeats }
+
+  // A pledge, change or withdrawal is reported as done only if it was made, and wasn't refused.
+  claim every cli.read<Options>(_, _, _, _, _) returned options {
+    options.command is :open(_, _) | :status
+      or (result == 0 or result == 4)
+        == any shared_folder.ask(_, _, _) returned outcome { outcome.refusal is none }
+  }
+
+  // After a refusal or a mistake in the command line, nothing has been saved.
+  claim if result == 1 or result == 2 { shared_folder.Turn.save never called }
+
   // By default a second --if-total would replace the first, and that condition would be lost.
   options = cli.read<Options>("iwill", reject_repeats: true) catch e { return cli.report(e) }
   run(options.folder.path(), options.command) catch failure {

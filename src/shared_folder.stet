@@ -224,6 +224,28 @@ pub fn ask(path: Path, name: Name, request: Request) -> Outcome {
     Turn.finish(_, result.ledger, result.refusal) returned result
   }
 
+  // This very request is applied, once, to the ledger that was read. What's saved and reported is
+  // the result, so all that `Ledger.apply` claims is true of the folder's ledger.
+  claim before Ledger.apply(start, member, asked, _) {
+    Ledger.apply never called
+      and member == name
+      and asked == request
+      and last Turn.load returned was
+      and identical(was, start)
+  }
+
+  claim before Turn.save(_, saved) {
+    any Ledger.apply(applied, _, _, _) returned _ { identical(applied, saved) }
+  }
+
+  claim if succeeds {
+    if result.refusal is some(reason) {
+      Turn.save never called and any Ledger.apply(_, _, _, _) failed why { why == reason }
+    } else {
+      any Ledger.apply(applied, _, _, _) returned _ { identical(applied, result.ledger) }
+    }
+  }
+
   // A withdrawal that isn't refused has left the pledge out of that ledger, or out of its seal.
   claim if succeeds and result.refusal is none and request is :withdraw(_) {
     if result.ledger.seal is some(seal) {
