@@ -4,8 +4,10 @@ import system { Disks, FakeDisk }
 import tasks
 import unix { FakeProcess, ProcessControl }
 import server/scenarios { CommandResult, check_all_or_nothing, check_concurrent }
-import server/scenarios { power_loss, read_file, remove_file, run_command, write_file }
+import server/scenarios { move_clock, power_loss, read_file, remove_file, run_command, write_file }
 import ./arguments { Member, Open, Terms }
+import ./model { Person, Project, Step, Target }
+import ./wording
 
 // Runs a test on a machine that has the folder "well", with no project in it yet.
 fn with_folder(scene: fn()) {
@@ -272,6 +274,33 @@ test "a notice that can't be written undoes neither the seal nor the other notic
     expect outcome.stderr.contains("notice-ama.txt")
     expect notice("kofi") is not none
     expect run_command("well withdraw ama").exit_code == 1
+  })
+}
+
+type Steps = List<Step> where it.size <= 24
+
+test "any run of commands prints and writes just what the model says" (goal: Target, steps: Steps)
+    with scenarios {
+  with_folder(() => {
+    var project = Project { goal }
+    expect iwill("open Well --goal {goal}") == wording.report(project, [])
+    for step in steps.map(drawn => wording.typable(drawn)) {
+      name = step.person().member()
+      if project.take_step(step, account: 0) is some(reason) {
+        expect_refusal(wording.typed(step), "{name} {reason.message}")
+      } else {
+        expect iwill(wording.typed(step)) == wording.report(project, [name])
+      }
+
+      // What was reported lasts, and a notice keeps the date of the seal.
+      power_loss()
+      if project.sealed is not none { move_clock(24h) }
+      for person in Person.all {
+        expect notice(person.name) == wording.notice(project, person.member())
+      }
+    }
+
+    expect iwill("status") == wording.report(project, project.pledges.keys().sorted())
   })
 }
 

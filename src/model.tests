@@ -54,12 +54,16 @@ pub fn cents_from(pledges: Pledges, members: [Name]) -> Int {
   members.sum(name => pledges[name].amount.units)
 }
 
-fn is_content(pledges: Pledges, members: [Name]) -> Bool {
-  members.all(name => pledges[name].conditions.all(condition => match condition {
+pub fn is_met(condition: Condition, pledges: Pledges, members: [Name]) -> Bool {
+  match condition {
     :gives(other, none) => members.has(other)
     :gives(other, some(least)) => members.has(other) and pledges[other].amount >= least
     :total(least) => cents_from(pledges, members) >= least.units
-  }))
+  }
+}
+
+fn is_content(pledges: Pledges, members: [Name]) -> Bool {
+  members.all(name => pledges[name].conditions.all(wanted => is_met(wanted, pledges, members)))
 }
 
 // Tries every subset, and keeps the biggest one in which everybody's conditions are met.

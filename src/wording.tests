@@ -1,0 +1,105 @@
+// What is typed for each of the model's steps, and what the program should then say. It's written
+// apart from report.stet, and calls none of the program's logic. The model's amounts are small and
+// whole, so they have no commas or cents.
+import ./model { Project, Step }
+import ./names { Name }
+import ./pledges { Condition, Group }
+
+pub fn typed(step: Step) -> Text {
+  (verb, offer) = match step {
+    :add(offer) => ("pledge", offer)
+    :change(offer) => ("change", offer)
+    :withdraw(person) => return "withdraw {person.name}"
+  }
+
+  options = offer.wishes.map(wish => match wish {
+    :gives(person, none) => "--if {person.name}"
+    :gives(person, some(least)) => "--if {person.name}={least}"
+    :total(least) => "--if-total {least}"
+  })
+
+  terms = if options.is_empty() { "--unconditional" } else { options.join(" ") }
+  "{verb} {offer.person.name} {offer.amount} {terms}"
+}
+
+// The command line takes one --if-total at most, and a pledge lists it last.
+pub fn typable(drawn: Step) -> Step {
+  var step = copy drawn
+  if edit step is :add(offer) | :change(offer) {
+    givers = offer.wishes.filter(wish => wish is :gives(_, _))
+    totals = offer.wishes.filter(wish => wish is :total(_))
+    offer.wishes = givers + totals.first_items(1)
+  }
+
+  step
+}
+
+fn amount(cents: Int) -> Text { "{cents / 100}.00" }
+
+fn conditions(wanted: [Condition]) -> Text {
+  wanted
+    .map(condition => match condition {
+      :gives(name, none) => "{name} gives"
+      :gives(name, some(least)) => "{name} gives at least {amount(least.units)}"
+      :total(least) => "the total reaches {amount(least.units)}"
+    })
+    .join(" and ")
+}
+
+fn terms(project: Project, name: Name) -> Text {
+  pledge = project.pledges[name]
+  joint = if pledge.conditions.is_empty() { "" } else { " if " }
+  "{amount(pledge.amount.units)}{joint}{conditions(pledge.conditions)}"
+}
+
+fn standing(project: Project, group: Group, name: Name) -> Text {
+  if project.sealed is not none {
+    return if group.has(name) { "sealed" } else { "not counted" }
+  }
+
+  if group.has(name) { return "supported" }
+  unmet = project.pledges[name].conditions.filter(
+    condition => not model.is_met(condition, project.pledges, group.keys() + [name])
+  )
+  "set aside until {conditions(unmet)}"
+}
+
+pub fn report(project: Project, members: [Name]) -> Text {
+  group = project.sealed else model.best_group(project.pledges)
+  (state, kind) = if project.sealed is none { ("open", "supported") } else { ("sealed", "binding") }
+  total = amount(model.cents_from(project.pledges, group.keys()))
+  var text = "Well: {state}, with {total} of {project.goal}.00 {kind}\n"
+  for name in members {
+    if project.pledges.has(name) {
+      text.add("  {name}: {terms(project, name)}: {standing(project, group, name)}\n")
+    } else {
+      text.add("  {name}: withdrawn\n")
+    }
+  }
+
+  text
+}
+
+// This is none if the member shouldn't have a notice.
+pub fn notice(project: Project, name: Name) -> Text? {
+  group = try project.sealed
+  pledge = try project.pledges.get(name)
+  givers = if group.size == 1 { "1 member" } else { "{group.size} members" }
+  total = amount(model.cents_from(project.pledges, group.keys()))
+  verdict = if group.has(name) {
+    "It is sealed and binding. You owe {amount(pledge.amount.units)}."
+  } else {
+    "Its conditions weren't met, so it isn't counted. You owe nothing."
+  }
+
+  """
+    To {name}
+
+    Well was funded on 2027-03-01 (UTC).
+    {givers} will give {total} toward its goal of {project.goal}.00.
+
+    Your pledge was {terms(project, name)}.
+    {verdict}
+
+    """
+}
