@@ -45,6 +45,7 @@ pub fn is_supported(name: Name, pledges: Pledges, group: Group, total: Total) ->
 pub fn largest_group(pledges: Pledges) -> Group {
   claim supports_itself(pledges, result)
   claim leaves_nobody_out(pledges, result)
+  claim terminates
 
   var group = Set.of(pledges.keys())
   var total = total_of(pledges, group)
@@ -55,13 +56,22 @@ pub fn largest_group(pledges: Pledges) -> Group {
   loop {
     invariant total == given(pledges, group) and leaves_nobody_out(pledges, group)
     invariant every member in group { pledges.has(member) }
+    decreases group.size
 
     var doubtful = group.keys().filter(name => not is_supported(name, pledges, group, total))
     if doubtful.is_empty() { return group }
 
+    // Each round sets someone aside: at the least, the first one that it looks at.
+    spec size_before = group.size
     while doubtful.pop() is some(name) {
       invariant total == given(pledges, group) and leaves_nobody_out(pledges, group)
       invariant every member in group { pledges.has(member) }
+      invariant group.size < size_before
+        or (group.size == size_before
+          and doubtful.last() is some(next)
+          and group.has(next)
+          and not is_satisfied(next, pledges, group))
+      decreases (group.size, doubtful.size)
 
       if not group.has(name) or is_supported(name, pledges, group, total) { continue }
       spec before = group
