@@ -168,10 +168,18 @@ test "each of many conditions is enough to keep a pledge out" with scenarios {
       _ = iwill("pledge {name} {if name == short { "1.99" } else { "2" }} --unconditional")
     }
 
-    conditions = "--if a=2 --if b=2 --if-total 100 --if c=2 --if d=2 --if e=2 --if {short}"
-    expect iwill("pledge ama 100 {conditions}")
-      .ends_with(": set aside until {short} gives at least 2.00\n")
+    conditions = "--if {short} --if a=2 --if b=2 --if-total 100 --if c=2 --if d=2 --if e=2"
+    shown = ["{short} gives"]
+      + givers.map(name => "{name} gives at least 2.00")
+      + ["the total reaches 100.00"]
+    expect iwill("pledge ama 100 {conditions}") == """
+      Well: open, with 9.99 of 100.00 supported
+        ama: 100.00 if {shown.join(" and ")}: set aside until {short} gives at least 2.00
+
+      """
     expect iwill("change {short} 2 --unconditional").starts_with("Well: sealed, with 110.00 of")
+    expect notice("ama") is some(text)
+      and text.lines().has("Your pledge was 100.00 if {shown.join(" and ")}.")
   })
 }
 

@@ -10,8 +10,12 @@ pub type Person = ama | kofi | esi | yaw | abena
 pub type Small = Int where 1 <= it <= 4
 pub type Target = Int where 1 <= it <= 12
 pub type Wish = gives(Person, Small?) | total(Target)
-pub type Wishes = List<Wish> where it.size <= 4
-pub data Offer { person: Person, amount: Small, wishes: Wishes }
+
+// The number of wishes is drawn by itself, since a list within a drawn list seldom has three items.
+pub data Offer { person: Person, amount: Small, wish_count: WishCount, pool: [Wish; 4] }
+pub type WishCount = Int where 0 <= it <= 4
+
+pub fn Offer.wishes(self) -> [Wish] { @pool[..@wish_count] }
 
 pub type Step = add(Offer) | change(Offer) | withdraw(Person)
 pub data Action { step: Step, actor: Actor }
@@ -22,7 +26,7 @@ pub fn Person.member(self) -> Name { Name.of(@name) else panic("it's a plain wor
 pub fn whole(amount: Int) -> Amount { Amount.units(amount * 100) }
 
 pub fn Offer.pledge(self, account: Int = 0) -> Pledge {
-  conditions = @wishes.map(wish => match wish {
+  conditions = @wishes().map(wish => match wish {
     :gives(person, least) => Condition.gives(person.member(), least.map(n => whole(n)))
     :total(least) => Condition.total(whole(least))
   })
@@ -105,7 +109,7 @@ fn Project.refusal(self, step: Step, account: Int) -> Refusal? {
     }
 
     if @sealed is not none { return :closed }
-    if offer.wishes.any(wish => wish is :gives(other, _) and other == offer.person) {
+    if offer.wishes().any(wish => wish is :gives(other, _) and other == offer.person) {
       return :depends_on_self
     }
 

@@ -12,7 +12,7 @@ pub fn typed(step: Step) -> Text {
     :withdraw(person) => return "withdraw {person.name}"
   }
 
-  options = offer.wishes.map(wish => match wish {
+  options = offer.wishes().map(wish => match wish {
     :gives(person, none) => "--if {person.name}"
     :gives(person, some(least)) => "--if {person.name}={least}"
     :total(least) => "--if-total {least}"
@@ -26,9 +26,11 @@ pub fn typed(step: Step) -> Text {
 pub fn typable(drawn: Step) -> Step {
   var step = copy drawn
   if edit step is :add(offer) | :change(offer) {
-    givers = offer.wishes.filter(wish => wish is :gives(_, _))
-    totals = offer.wishes.filter(wish => wish is :total(_))
-    offer.wishes = givers + totals.first_items(1)
+    givers = offer.wishes().filter(wish => wish is :gives(_, _))
+    totals = offer.wishes().filter(wish => wish is :total(_))
+    kept = givers + totals.first_items(1)
+    offer.wish_count = kept.size
+    for at, wish in kept { offer.pool[at] = wish }
   }
 
   step
