@@ -146,6 +146,10 @@ fn check_notices(outcome: Outcome) -> u8 {
 }
 
 fn run(path: Path, command: Command) -> u8 {
+  claim before show(outcome) {
+    shared_folder.create returned outcome or shared_folder.look returned outcome
+  }
+
   account = Process.user()
   match command {
     :open(title, open) => show(shared_folder.create(path, Ledger.new(title, open.goal)))
@@ -157,6 +161,7 @@ fn run(path: Path, command: Command) -> u8 {
 }
 
 fn main() -> u8 {
+  claim cli.read<Options> called
   claim before cli.read<Options>(_, _, _, rejects_repeats, _) { rejects_repeats }
 
   // A pledge, change or withdrawal is reported as done only if it was made, and wasn't refused.
