@@ -20,8 +20,8 @@ iwill well pledge Kofi 350 --if Ama                  # this one seals Ama, Esi a
 cat well/notice-ama.txt
 ```
 
-A pledge may have many conditions, and all of them have to be met. `change` replaces the conditions
-along with the amount, so state them again.
+A pledge may have any number of `--if` conditions and one `--if-total`, and all of them have to be met.
+`change` replaces the conditions along with the amount, so state them again.
 
 | Exit code | Meaning |
 |-|-|
@@ -41,22 +41,54 @@ not to replace the ledger by hand. A folder that's copied between machines by a 
 work, because locks don't travel with it.
 
 ## What's proved
+Each proof is about one run of one command. It starts from the options as they were read, and ends at
+the calls that write a file or print.
+
+**From the command to the ledger**
+- A pledge has the amount and every condition that its options give, and no others. It's unconditional
+  only if it says so. An `--if NAME=AMOUNT` whose amount can't be read never becomes a plain `--if NAME`.
+- The request that's applied is the one that was given, for the account that ran the command. A project
+  starts with the goal that was given, and with no pledges.
+
+**Who is sealed**
 - Every condition of every sealed pledge is met by the sealed group itself, and that group funds the
   project. This is also checked each time that the ledger is read.
 - The sealed group includes everyone who is in any group that supports itself, so people who depend
   only on each other are in. A change leaves the project open only if no such group could fund it.
-- A withdrawal that isn't refused leaves the pledge out of the ledger, or out of its seal if it has
-  one. Until the seal, the ledger always accepts a withdrawal from the account that made the pledge.
-- Nothing is sealed twice: no pledge, change or withdrawal alters a sealed ledger, or saves it again.
+  The search for that group always ends.
+- A withdrawal that isn't refused leaves the pledge out of the ledger, or out of its seal if it has one.
+- Until the seal, the ledger accepts a pledge under a free name, and a change or a withdrawal from the
+  account that made the pledge, unless the new pledge names its own member. `pledge` never replaces a
+  different pledge, and `change` never creates one.
 - A request alters nobody else's pledge, nor one that another account made. A refused one alters nothing.
-- A request's outcome and its notices come from a ledger that it has just saved or read, and no notice
-  is written for a ledger that isn't sealed.
+
+**What's saved**
+- Nothing is sealed twice. A command saves the ledger once at most, after taking both locks, and only
+  where it has just found no ledger or has read one that isn't sealed. `open` never saves over a ledger.
+- The JSON that's saved stands for exactly that ledger, and a ledger that's read is what its JSON says.
+- Apart from the lock file and a draft, a command writes only the ledger and the notices. Each is synced
+  before it's renamed into place, and a save of the ledger succeeds only once the folder is synced too.
+
+**What people are told**
+- `pledge`, `change` and `withdraw` exit with 0 or 4 only if the request wasn't refused, and the ledger
+  that results was saved or was already there. (With `--help` they do nothing, and also exit with 0.)
+  A command that exits with 1 or 2 hasn't saved the ledger.
+- Notices are written only for a sealed ledger that was just saved or read. Each goes in its member's
+  own file, and ends with what they owe: their amount if they're in the seal, and otherwise nothing.
+  Unless a notice is reported as missing, everyone with a pledge has had theirs written or checked.
+- `status` and the receipts say rightly whether the project is sealed, and then how much is binding.
+  They call a pledge "sealed" exactly if it's in the seal, and before that, "supported" exactly if it's
+  in some group that supports itself. They say "withdrawn" only of a name with no pledge in the ledger.
 
 ## What's only tested
-- That the locks keep commands apart, and that what was reported survives kills, power cuts and disk
-  errors. So "a successful withdrawal is never counted" is proved of one command, and tested across
-  several: on a simulated machine, and with real processes that race and are killed.
-- Reading the command line, the ledger's JSON, and the words and amounts in `status` and the notices.
-- That the search ends, and quickly. A command takes about 0.1 s with 100,000 pledges in one chain. The
-  one that seals also waits for the disk once for each notice.
+- That the locks are held to the end and keep commands apart, and that what was reported survives kills,
+  power cuts and disk errors. So "a successful withdrawal is never counted" is proved of one command, and
+  tested across several: on a simulated machine, and with real processes that race and are killed.
+- That a command works at all when the disk does. The proofs would let it fail with exit code 3.
+- Turning the typed words into options, names and amounts, and writing an amount in digits.
+- The rest of the wording: the list of a pledge's conditions, what a pledge is waiting for, the total of
+  an open project, a notice's date and totals, and the message of a refusal. Drawn runs of commands
+  compare the output and the notices with a plain model that tries every possible group.
+- That the search is quick. A command takes 0.1 to 0.3 s with 100,000 pledges in one chain. The one that
+  seals also waits for the disk once for each notice.
 - Several Linux accounts are only simulated. Network disks such as NFS haven't been tried at all.
