@@ -198,6 +198,23 @@ test "an option that's given twice is refused, and isn't overridden" with scenar
   })
 }
 
+// In much of the world, 5.000 is five thousand.
+test "an amount with a point between its thousands is refused, and isn't read as a small one"
+    with scenarios {
+  with_pledges(() => {
+    saved = read_file("well/ledger.json")
+    arguments = each(
+      "pledge kofi 350 --if-total 5.000",
+      "pledge kofi 350 --if ama=2.500",
+      "pledge kofi 1.000 --unconditional",
+      "change esi 1.000 --unconditional",
+      "open Well --goal 1.000",
+    )
+    expect run_command("well {arguments}").exit_code == 2
+    expect read_file("well/ledger.json") == saved
+  })
+}
+
 fn notice(name: Str) -> Text? { read_file("well/notice-{name}.txt") }
 
 // What the notices say once `sealing_pledge` has sealed the project.
