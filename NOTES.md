@@ -26,7 +26,8 @@ SPEC.md is silent on these. Each is followed by what the program does today.
 - The whole of the largest group is sealed, for its full amounts, even if that's more than the goal.
 - Names ignore case and extra spaces, and are shown in lower case. Accents count. A name has at most
   244 bytes, to fit in a file's name, and no `/`, `=` or invisible characters.
-- An amount is more than 0, with at most two decimal places and no commas. There's no currency.
+- An amount is more than 0, and is typed as digits with at most two decimal places. So `5.000`, `5,000`,
+  `+5` and `5e3` are all refused. There's no currency.
 - A pledge with no conditions has to say `--unconditional`, since it could be binding at once.
 - Only `--if` may be repeated, and each one counts, even if two name the same member. Any other option
   that's given twice, such as `--if-total` or `--goal`, is a mistake in the command line.

@@ -10,19 +10,19 @@ pub data Options { folder: cli.File, command: Command }
 
 pub type Command =
   | open(title: Title, Open)                     // start a project in the folder
-  | pledge(name: Member, amount: Amount, Terms)  // make a pledge
-  | change(name: Member, amount: Amount, Terms)  // replace a pledge and all of its conditions
+  | pledge(name: Member, amount: Figure, Terms)  // make a pledge
+  | change(name: Member, amount: Figure, Terms)  // replace a pledge and all of its conditions
   | withdraw(name: Member)                       // take a pledge back
   | status                                       // show who is in, and what the rest wait for
 
 pub data Open {
-  goal: Amount,  // what the project costs
+  goal: Figure,  // what the project costs
 }
 
 // A pledge can become binding at once, so one with no conditions has to say that it means it.
 pub data Terms {
   givers: List<Giver>,  // only if this member gives too, or gives at least this much
-  total: Amount?,       // only if the group gives this much, counting this pledge
+  total: Figure?,       // only if the group gives this much, counting this pledge
   unconditional: Bool,  // whatever the others do
 }
   where unconditional == (givers.is_empty() and total is none),
@@ -42,6 +42,18 @@ pub Member is Shown {
 pub Member is FromText {
   misfit = "has to be a name of 1 to 244 bytes, with no /, = or invisible characters"
   fn read(text: Str) -> Member? { Member { name: try names.parse(text) } }
+}
+
+// An amount on the command line. A plain Amount there would be read by `Money.read`.
+pub data Figure { amount: Amount }
+
+pub Figure is Shown {
+  fn text(self) -> Text { @amount.text() }
+}
+
+pub Figure is FromText {
+  misfit = "has to be more than 0, with at most two decimal places, as in 5000 or 12.50"
+  fn read(text: Str) -> Figure? { Figure { amount: try money.parse(text) } }
 }
 
 pub data Giver { name: Name, at_least: Amount? }
@@ -67,7 +79,7 @@ pub Giver is FromText {
     (typed, least) = text.cut('=')
     name = try names.parse(typed)
     digits = least else return Giver { name, at_least: none }
-    Giver { name, at_least: try Amount.of(try Money.read(digits)) }
+    Giver { name, at_least: try money.parse(digits) }
   }
 }
 
@@ -75,7 +87,7 @@ pub Giver is FromText {
 pub spec fn Terms.are(self, conditions: [Condition]) -> Bool {
   conditions.size == @givers.size + (if @total is none { 0 } else { 1 })
     and (every at, giver in @givers { conditions[at] == :gives(giver.name, giver.at_least) })
-    and (if @total is some(least) { conditions.last() == Condition.total(least) })
+    and (if @total is some(least) { conditions.last() == Condition.total(least.amount) })
 }
 
 pub fn Terms.pledge(self, amount: Amount, account: Int) -> Pledge {
@@ -85,6 +97,6 @@ pub fn Terms.pledge(self, amount: Amount, account: Int) -> Pledge {
   claim result.conditions.is_empty() == @unconditional
 
   var conditions = @givers.map(giver => Condition.gives(giver.name, giver.at_least))
-  if @total is some(least) { conditions.push(:total(least)) }
+  if @total is some(least) { conditions.push(:total(least.amount)) }
   Pledge { amount, conditions, account }
 }

@@ -50,7 +50,9 @@ claim before shared_folder.create(_, project) {
   project.pledges.is_empty()
     and project.seal is none
     and any cli.read<Options>(_, _, _, _, _) returned options {
-      options.command is :open(title, open) and project.title == title and project.goal == open.goal
+      options.command is :open(title, open)
+        and project.title == title
+        and project.goal == open.goal.amount
     }
 }
 
@@ -64,9 +66,9 @@ claim before shared_folder.ask(_, name, request) {
 
 spec fn asks_for(command: Command, name: Name, request: Request) -> Bool {
   match (command, request) {
-    (:pledge(member, amount, terms), :add(pledge))
-      | (:change(member, amount, terms), :change(pledge)) =>
-        member.name == name and pledge.amount == amount and terms.are(pledge.conditions)
+    (:pledge(member, figure, terms), :add(pledge))
+      | (:change(member, figure, terms), :change(pledge)) =>
+        member.name == name and pledge.amount == figure.amount and terms.are(pledge.conditions)
     (:withdraw(member), :withdraw(_)) => member.name == name
     else => false
   }
@@ -152,9 +154,11 @@ fn run(path: Path, command: Command) -> u8 {
 
   account = Process.user()
   match command {
-    :open(title, open) => show(shared_folder.create(path, Ledger.new(title, open.goal)))
-    :pledge(member, amount, terms) => ask(path, member.name, :add(terms.pledge(amount, account)))
-    :change(member, amount, terms) => ask(path, member.name, :change(terms.pledge(amount, account)))
+    :open(title, open) => show(shared_folder.create(path, Ledger.new(title, open.goal.amount)))
+    :pledge(member, figure, terms) =>
+      ask(path, member.name, :add(terms.pledge(figure.amount, account)))
+    :change(member, figure, terms) =>
+      ask(path, member.name, :change(terms.pledge(figure.amount, account)))
     :withdraw(member) => ask(path, member.name, :withdraw(account))
     :status => show(shared_folder.look(path))
   }

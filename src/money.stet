@@ -7,6 +7,16 @@ pub type Amount = Money where it > 0, "has to be more than 0"
 // the total overflow for everyone else.
 pub type Total = i128
 
+// Returns the amount that someone typed. `Money.read` alone would take "5.000", which is five
+// thousand in much of the world, for 5, and "5e5" for 500,000.
+pub fn parse(typed: Str) -> Amount? {
+  claim if result is some(amount) { Money.read(typed) == amount }
+
+  if not typed.bytes.all(byte => byte.is_digit() or byte == '.') { return none }
+  if typed.cut('.').1 is some(cents) and cents.size > 2 { return none }
+  Amount.of(try Money.read(typed))
+}
+
 pub fn show(amount: Money) -> Text { amount.text().with_commas() }
 
 pub fn show_total(total: Total) -> Text {
