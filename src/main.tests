@@ -215,6 +215,14 @@ test "an amount with a point between its thousands is refused, and isn't read as
   })
 }
 
+test "a withdrawal that only prints help isn't reported as done" with scenarios {
+  with_pledges(() => {
+    outcome = run_command("well withdraw ama --help")
+    expect iwill(sealing_pledge).starts_with("Well: sealed, with 1,000.50")
+    expect outcome.exit_code == 2
+  })
+}
+
 fn notice(name: Str) -> Text? { read_file("well/notice-{name}.txt") }
 
 // What the notices say once `sealing_pledge` has sealed the project.
