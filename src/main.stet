@@ -168,6 +168,17 @@ fn main() -> u8 {
   claim cli.read<Options> called
   claim before cli.read<Options>(_, _, _, rejects_repeats, _) { rejects_repeats }
 
+  // The exit code is main's to choose. With `prints_help`, the library would exit with 0 by itself.
+  claim before cli.read<Options>(_, _, _, _, prints_help) { not prints_help }
+
+  // A command line that isn't carried out exits with 2, unless all it can be is a call for help.
+  // The shortest request is FOLDER withdraw NAME, so three words can't hold both.
+  claim cli.read<Options> never failed
+    or result == 2
+    or (result == 0
+      and (any cli.read<Options>(_, _, _, _, _) failed e { e.reason is :help })
+      and any Env.args() returned words { words.size <= 3 })
+
   // A pledge, change or withdrawal is reported as done only if it was made, and wasn't refused.
   claim every cli.read<Options>(_, _, _, _, _) returned options {
     options.command is :open(_, _) | :status
