@@ -27,7 +27,7 @@ A pledge may have any number of `--if` conditions and one `--if-total`, and all 
 |-|-|
 | 0 | Done, and on the disk. |
 | 1 | Refused, as when a withdrawal comes after the pledge was sealed. No pledge has changed. |
-| 2 | A mistake in the command line. |
+| 2 | A mistake in the command line, or `--help` along with a request. Nothing was done. |
 | 3 | The folder couldn't be used. A change may or may not have been saved, so check `status`. |
 | 4 | Done, and the project is sealed, but a notice couldn't be written. `status` tries again. |
 
@@ -71,8 +71,9 @@ the calls that write a file or print.
 
 **What people are told**
 - `pledge`, `change` and `withdraw` exit with 0 or 4 only if the request wasn't refused, and the ledger
-  that results was saved or was already there. (With `--help` they do nothing, and also exit with 0.)
-  A command that exits with 1 or 2 hasn't saved the ledger.
+  that results was saved or was already there. A command line that isn't carried out exits with 2,
+  except for a call for help of three words at most, such as `well pledge --help`, which is too short to
+  hold a request as well. A command that exits with 1 or 2 hasn't saved the ledger.
 - Notices are written only for a sealed ledger that was just saved or read. Each goes in its member's
   own file, and ends with what they owe: their amount if they're in the seal, and otherwise nothing.
   Unless a notice is reported as missing, everyone with a pledge has had theirs written or checked.

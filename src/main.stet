@@ -76,6 +76,7 @@ spec fn asks_for(command: Command, name: Name, request: Request) -> Bool {
 
 table Exit      | code: u8 {
   refused       | 1
+  usage         | 2
   folder_failed | 3
   notices_due   | 4
 }
@@ -164,6 +165,20 @@ fn run(path: Path, command: Command) -> u8 {
   }
 }
 
+// The longest call for help that has no request in it, as in FOLDER pledge --help.
+const max_help_words = 3
+
+// Prints the help or the mistake. Help in place of a request mustn't pass for that request's
+// success.
+fn show_usage(e: cli.Error) -> u8 {
+  code = cli.report(e)
+  if e.reason is :help and Env.args().size > max_help_words {
+    return complain(:usage, "nothing was done, since the command line asks for help")
+  }
+
+  code
+}
+
 fn main() -> u8 {
   claim cli.read<Options> called
   claim before cli.read<Options>(_, _, _, rejects_repeats, _) { rejects_repeats }
@@ -190,7 +205,10 @@ fn main() -> u8 {
   claim if result == 1 or result == 2 { shared_folder.Turn.save never called }
 
   // By default a second --if-total would replace the first, and that condition would be lost.
-  options = cli.read<Options>("iwill", reject_repeats: true) catch e { return cli.report(e) }
+  options = cli.read<Options>("iwill", reject_repeats: true, prints_help: false) catch e {
+    return show_usage(e)
+  }
+
   run(options.folder.path(), options.command) catch failure {
     match failure {
       Problem(problem) => explain(problem)

@@ -223,6 +223,26 @@ test "a withdrawal that only prints help isn't reported as done" with scenarios 
   })
 }
 
+test "help that comes with a command, wherever it is, does nothing and says so" with scenarios {
+  with_pledges(() => {
+    saved = read_file("well/ledger.json")
+    command = each("withdraw ama", "change esi 1 --unconditional", "open Well --goal=1000")
+    var words = "well {command}".words().map(word => "{word}")
+    words.insert(each(0..=words.size), each("-h", "--help"))
+    outcome = run_command(words.join(" "))
+    expect outcome.exit_code == 2 and outcome.stdout.starts_with("usage: iwill FOLDER ")
+    expect outcome.stderr == "iwill: nothing was done, since the command line asks for help\n"
+    expect read_file("well/ledger.json") == saved
+  })
+}
+
+test "help by itself succeeds" with scenarios {
+  with_folder(() => {
+    expect run_command("--help").exit_code == 0
+    expect iwill(each("pledge --help", "help pledge")).contains("--if-total AMOUNT")
+  })
+}
+
 fn notice(name: Str) -> Text? { read_file("well/notice-{name}.txt") }
 
 // What the notices say once `sealing_pledge` has sealed the project.
