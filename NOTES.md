@@ -42,4 +42,5 @@ SPEC.md is silent on these. Each is followed by what the program does today.
 - `open` needs a folder that exists, and refuses one with the sticky bit, such as /tmp.
 - A command waits for the locks for as long as another holds them. `status` takes them too, so it
   doesn't work on a read-only disk.
-- A notice that's deleted or edited is written again by the next command.
+- A notice that's deleted or edited is written again by the next command, other than an `open` that's
+  refused, which leaves the folder's project alone.

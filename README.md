@@ -65,6 +65,7 @@ the calls that write a file or print.
 **What's saved**
 - Nothing is sealed twice. A command saves the ledger once at most, after taking both locks, and only
   where it has just found no ledger or has read one that isn't sealed. `open` never saves over a ledger.
+  The only things ever saved are a new project and the result of one request.
 - The JSON that's saved stands for exactly that ledger, and a ledger that's read is what its JSON says.
 - Apart from the lock file and a draft, a command writes only the ledger and the notices. Each is synced
   before it's renamed into place, and a save of the ledger succeeds only once the folder is synced too.
@@ -76,10 +77,12 @@ the calls that write a file or print.
   hold a request as well. A command that exits with 1 or 2 hasn't saved the ledger.
 - Notices are written only for a sealed ledger that was just saved or read. Each goes in its member's
   own file, and ends with what they owe: their amount if they're in the seal, and otherwise nothing.
-  Unless a notice is reported as missing, everyone with a pledge has had theirs written or checked.
-- `status` and the receipts say rightly whether the project is sealed, and then how much is binding.
-  They call a pledge "sealed" exactly if it's in the seal, and before that, "supported" exactly if it's
-  in some group that supports itself. They say "withdrawn" only of a name with no pledge in the ledger.
+  A command that shows a sealed project, or refuses a request to one, has written or checked the notice
+  of everyone with a pledge, or else reports that one is missing.
+- A request that succeeds gets a receipt. `status` and the receipts say rightly whether the project is
+  sealed, and then how much is binding. They call a pledge "sealed" exactly if it's in the seal, and
+  before that, "supported" exactly if it's in some group that supports itself. They say "withdrawn" only
+  of a name with no pledge in the ledger.
 
 ## What's only tested
 - That the locks are held to the end and keep commands apart, and that what was reported survives kills,

@@ -24,6 +24,9 @@ claim before shared_folder.Turn.save(_, _) {
       or (last shared_folder.Turn.load returned was and was.seal is none))
 }
 
+// Only these two say what they save, so a new command has to go through one of them.
+claim never uses shared_folder.Turn.save except [shared_folder.create, shared_folder.ask]
+
 // Notices come only from the ledger that was just saved, or else just read.
 claim never uses shared_folder.Turn.deliver except [shared_folder.Turn.finish]
 
@@ -105,6 +108,7 @@ spec fn is_report(text: Str, ledger: Ledger, members: [Name]) -> Bool {
 // The locks are released by now, so a slow reader of the output holds nobody up.
 fn show(outcome: Outcome) -> u8 {
   claim result == if outcome.notice_failure is none { 0 } else { 4 }
+  claim Console.print called
   claim before Console.print(text) {
     is_report(text, outcome.ledger, outcome.ledger.pledges.keys().sorted())
   }
@@ -126,7 +130,8 @@ fn ask(path: Path, name: Name, request: Request) -> u8 {
     }
   }
 
-  // A refused request gets no receipt.
+  // A request gets a receipt, unless it's refused.
+  claim if succeeds and result != 1 { Console.print called }
   claim before Console.print(text) {
     last shared_folder.ask returned outcome
       and outcome.refusal is none
@@ -199,6 +204,11 @@ fn main() -> u8 {
     options.command is :open(_, _) | :status
       or (result == 0 or result == 4)
         == any shared_folder.ask(_, _, _) returned outcome { outcome.refusal is none }
+  }
+
+  // A notice that couldn't be written is always reported, even after a refusal.
+  claim after shared_folder.Turn.finish(_, _, _) returned outcome {
+    outcome.notice_failure is none or io.report(4, _) called
   }
 
   // After a refusal or a mistake in the command line, nothing has been saved.

@@ -326,7 +326,11 @@ test "a notice that can't be written undoes neither the seal nor the other notic
     expect outcome.exit_code == 4 and outcome.stdout.starts_with("Well: sealed")
     expect outcome.stderr.contains("notice-ama.txt")
     expect notice("kofi") is not none
-    expect run_command("well withdraw ama").exit_code == 1
+
+    refused = run_command("well withdraw ama")
+    expect refused.exit_code == 1
+    expect refused.stderr
+      == outcome.stderr + "iwill: ama is too late: the pledge is sealed, and binding\n"
   })
 }
 

@@ -139,8 +139,9 @@ fn Turn.deliver(self, notice: Notice) {
   if not is_there { @put(file, notice.text) }
 }
 
-// Ends the turn, after writing any notices that are due. Every command ends so, which finishes the
-// work of one that was killed after its seal. One notice's failure doesn't hold back the others.
+// Ends the turn, after writing any notices that are due. Every command that's meant for this
+// project ends so, which finishes the work of one that was killed after its seal. One notice's
+// failure doesn't hold back the others.
 fn Turn.finish(take self, take ledger: Ledger, refusal: Refusal? = none) -> Outcome {
   claim identical(result.ledger, old ledger) and result.refusal == refusal
   claim before Turn.deliver(_, _) { (old ledger).seal is not none }
