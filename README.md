@@ -30,6 +30,7 @@ A pledge may have any number of `--if` conditions and one `--if-total`, and all 
 | 2 | A mistake in the command line, or `--help` along with a request. Nothing was done. |
 | 3 | The folder couldn't be used. A change may or may not have been saved, so check `status`. |
 | 4 | Done, and the project is sealed, but a notice couldn't be written. `status` tries again. |
+| Other | The command was killed, or couldn't print (101, or 141 for a closed pipe). A change may have been saved, so check `status`. |
 
 ## The folder
 `ledger.json` has the pledges and the seal. A command locks the folder and `ledger.lock` with

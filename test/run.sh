@@ -60,6 +60,15 @@ expect_text 'well/notice-kofi mensah.txt' 'You owe 500.00.'
 expect_mode well/notice-esi.txt 444
 expect_exit 1 well withdraw esi
 
+# Output that's lost doesn't undo the request, and isn't taken for a success or a refusal.
+mkdir road
+expect_exit 0 road open Road --goal 10
+code=0
+"$PROGRAM" road pledge ama 1 --unconditional > /dev/full 2> err || code=$?
+[ "$code" = 101 ] || { echo "lost output gave exit code $code"; exit 1; }
+expect_exit 0 road status
+expect_text out 'ama: 1.00: supported'
+
 # The longest name still fits in a notice's file name.
 longest=$(printf '%0244d' 0)
 mkdir roof
