@@ -77,3 +77,15 @@ test "any run of requests, from any accounts, goes as the model says" (
     expect ledger.pledges == project.pledges and ledger.seal?.group == project.sealed
   }
 }
+
+test "a ledger that an earlier version saved is read, and would be saved the same" {
+  saved = `{"title":"Well","goal":100.00,"pledges":{`
+    + `"esi":{"amount":500.00,"conditions":[{"gives":["yaw",null]}],"account":1001},`
+    + `"ama":{"amount":60.00,"conditions":[{"gives":["kofi",40.00]},{"total":100.00}],"account":0},`
+    + `"kofi":{"amount":40.00,"conditions":[],"account":0}},`
+    + `"seal":{"group":["kofi","ama"],"at":"2027-01-09T11:14:18.566581Z"}}`
+  ledger = json.decode_saved<Ledger>(saved)
+  expect ledger.binds("ama") and ledger.binds("kofi") and not ledger.binds("esi")
+  expect ledger.pledges["ama"] == offer(60, [:gives("kofi", 40), :total(100)])
+  expect json.encode(ledger) == saved
+}
