@@ -11,6 +11,12 @@ SPEC.md is silent on these. Each is followed by what the program does today.
   largest group, and the program would have to choose between members.
 - **Who may act for a member?** Any account that can write to the folder may pledge under a name that
   is free, so a secretary can enter pledges for others. Only that account may change or withdraw it.
+- **Should names that only look alike be one member?** They aren't. `N'Golo` and `N’Golo`, Turkish `IŞIK`
+  and `Işık`, or a name with and without a blank Braille cell are different members, so one person could
+  pledge twice. The alternative is a list of members that's fixed when the project is opened.
+- **What if `ledger.json` is deleted from a sealed folder?** `open` starts a new project there. The old
+  notices stay, saying what was owed before, until the new seal overwrites those of the same names. The
+  alternative is to refuse a folder that has notices.
 
 ## Rules that must always hold
 1. If my pledge is sealed, every condition that I set is met by the people sealed with me.
@@ -25,7 +31,7 @@ SPEC.md is silent on these. Each is followed by what the program does today.
 ## Other rules
 - The whole of the largest group is sealed, for its full amounts, even if that's more than the goal.
 - Names ignore case and extra spaces, and are shown in lower case. Accents count. A name has at most
-  244 bytes, to fit in a file's name, and no `/`, `=` or invisible characters.
+  244 bytes, to fit in a file's name, and no `/`, `=` or characters that Unicode counts as invisible.
 - An amount is more than 0, and is typed as digits with at most two decimal places. So `5.000`, `5,000`,
   `+5` and `5e3` are all refused. There's no currency.
 - A pledge with no conditions has to say `--unconditional`, since it could be binding at once.

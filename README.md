@@ -96,4 +96,5 @@ the calls that write a file or print.
   compare the output and the notices with a plain model that tries every possible group.
 - That the search is quick. A command takes 0.1 to 0.3 s with 100,000 pledges in one chain. The one that
   seals also waits for the disk once for each notice.
-- Several Linux accounts are only simulated. Network disks such as NFS haven't been tried at all.
+- Several Linux accounts are only simulated. Network disks such as NFS haven't been tried at all, and one
+  that shows another machine an old ledger after it has taken the locks could lose a withdrawal.
