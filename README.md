@@ -66,16 +66,16 @@ the calls that write a file or print.
 **What's saved**
 - Nothing is sealed twice. A command saves the ledger once at most, after taking both locks, and only
   where it has just found no ledger or has read one that isn't sealed. `open` never saves over a ledger.
-  The only things ever saved are a new project and the result of one request.
+  A ledger that's saved is either a new project or the result of one request.
 - The JSON that's saved stands for exactly that ledger, and a ledger that's read is what its JSON says.
 - Apart from the lock file and a draft, a command writes only the ledger and the notices. Each is synced
   before it's renamed into place, and a save of the ledger succeeds only once the folder is synced too.
 
 **What people are told**
 - `pledge`, `change` and `withdraw` exit with 0 or 4 only if the request wasn't refused, and the ledger
-  that results was saved or was already there. A command line that isn't carried out exits with 2,
-  except for a call for help of three words at most, such as `well pledge --help`, which is too short to
-  hold a request as well. A command that exits with 1 or 2 hasn't saved the ledger.
+  that results was saved or was already there. A command line that can't be read, or that asks for help,
+  exits with 2. The one exception is a call for help that's too short to hold a request as well: three
+  words at most, such as `well pledge --help`. A command that exits with 1 or 2 hasn't saved the ledger.
 - Notices are written only for a sealed ledger that was just saved or read. Each goes in its member's
   own file, and ends with what they owe: their amount if they're in the seal, and otherwise nothing.
   A command that shows a sealed project, or refuses a request to one, has written or checked the notice
