@@ -448,3 +448,15 @@ test "the largest amounts and odd names survive a save" with scenarios {
       and text.ends_with("You owe 92,233,720,368,547,758.07.\n")
   })
 }
+
+test "a member who withdraws with another apostrophe isn't bound" with scenarios {
+  with_folder(() => {
+    _ = iwill("open Well --goal 1000")
+    _ = iwill(`pledge "N'Golo" 400 --unconditional`)
+    second = run_command("well pledge N’Golo 200 --unconditional")
+    _ = iwill("withdraw N’Golo")
+    receipt = iwill("pledge Ama 600 --unconditional")
+    expect notice("n'golo") is none
+    expect receipt.starts_with("Well: open, with 600.00 of") and second.exit_code == 1
+  })
+}
