@@ -353,7 +353,7 @@ test "any run of commands prints and writes just what the model says" (goal: Tar
       power_loss()
       if project.sealed is not none { move_clock(24h) }
       for person in Person.all {
-        expect notice(person.name) == wording.notice(project, person.member())
+        expect notice(person.shown) == wording.notice(project, person.member())
       }
     }
 

@@ -6,7 +6,14 @@ import ./names { Name }
 import ./pledges { Condition, Group, Pledge, Pledges }
 
 // Few people and small amounts make cycles, ties and exact totals common.
-pub type Person = ama | kofi | esi | yaw | abena
+pub table Person | shown: Str {
+  ama            | "ama"
+  kofi           | "kofi"
+  esi            | "esi"
+  ngolo          | "n'golo"
+  saad           | "sa'ad n'diaye"
+}
+
 pub type Small = Int where 1 <= it <= 4
 pub type Target = Int where 1 <= it <= 12
 pub type Wish = gives(Person, Small?) | total(Target)
@@ -21,7 +28,7 @@ pub type Step = add(Offer) | change(Offer) | withdraw(Person)
 pub data Action { step: Step, actor: Actor }
 pub type Actor = Int where 0 <= it <= 3
 
-pub fn Person.member(self) -> Name { Name.of(@name) else panic("it's a plain word") }
+pub fn Person.member(self) -> Name { Name.of(@shown) else panic("each is a valid name") }
 
 pub fn whole(amount: Int) -> Amount { Amount.units(amount * 100) }
 

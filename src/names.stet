@@ -33,6 +33,19 @@ test "one person has one name, however it's typed" {
   expect parse("a".repeat(244)) is not none
 }
 
+// This includes ŉ, whose key begins with ʼ.
+test "no character puts a curly apostrophe in a name, and no other look-alike is merged" {
+  for code in 0..=0x10ffff {
+    char = Char.of(u32(code)) else continue
+    name = parse("{char}") else continue
+    expect name == match char {
+      '‘' | '’' | 'ʼ' => "'"
+      'ŉ' => "'n"
+      else => unicode.name_key("{char}")
+    }
+  }
+}
+
 test "a name can't be blank, hide characters or lead to another folder" {
   expect parse(each("", "  ", "../ama", "ama=5", "a\u{1b}b", "a\u{200b}b", "a\u{0}b")) is none
   expect parse("a".repeat(245)) is none

@@ -1,25 +1,38 @@
 // What is typed for each of the model's steps, and what the program should then say. It's written
 // apart from report.stet, and calls none of the program's logic. The model's amounts are small and
 // whole, so they have no commas or cents.
-import ./model { Project, Step }
+import shlex
+import sim
+import ./model { Person, Project, Step }
 import ./names { Name }
 import ./pledges { Condition, Group }
+
+// Draws one of the ways to type this member's name, so it differs from one mention to the next.
+fn spelled(person: Person) -> Text {
+  keys = person.shown.char_list().map(char => match char {
+    '\'' => sim.one_of<Text>(["'", "‘", "’", "ʼ"])
+    ' ' => sim.one_of<Text>([" ", "  "])
+    else => sim.one_of(["{char}", "{char}".upper_ascii()])
+  })
+
+  shlex.quote(keys.join(""))
+}
 
 pub fn typed(step: Step) -> Text {
   (verb, offer) = match step {
     :add(offer) => ("pledge", offer)
     :change(offer) => ("change", offer)
-    :withdraw(person) => return "withdraw {person.name}"
+    :withdraw(person) => return "withdraw {spelled(person)}"
   }
 
   options = offer.wishes().map(wish => match wish {
-    :gives(person, none) => "--if {person.name}"
-    :gives(person, some(least)) => "--if {person.name}={least}"
+    :gives(person, none) => "--if {spelled(person)}"
+    :gives(person, some(least)) => "--if {spelled(person)}={least}"
     :total(least) => "--if-total {least}"
   })
 
   terms = if options.is_empty() { "--unconditional" } else { options.join(" ") }
-  "{verb} {offer.person.name} {offer.amount} {terms}"
+  "{verb} {spelled(offer.person)} {offer.amount} {terms}"
 }
 
 // The command line takes one --if-total at most, and a pledge lists it last.
