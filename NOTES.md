@@ -11,9 +11,6 @@ SPEC.md is silent on these. Each is followed by what the program does today.
   largest group, and the program would have to choose between members.
 - **Who may act for a member?** Any account that can write to the folder may pledge under a name that
   is free, so a secretary can enter pledges for others. Only that account may change or withdraw it.
-- **Should names that only look alike be one member?** They aren't. `N'Golo` and `N’Golo`, Turkish `IŞIK`
-  and `Işık`, or a name with and without a blank Braille cell are different members, so one person could
-  pledge twice. The alternative is a list of members that's fixed when the project is opened.
 - **What if `ledger.json` is deleted from a sealed folder?** `open` starts a new project there. The old
   notices stay, saying what was owed before, until the new seal overwrites those of the same names. The
   alternative is to refuse a folder that has notices.
@@ -23,15 +20,23 @@ SPEC.md is silent on these. Each is followed by what the program does today.
 2. Nobody is left out who could have been in, even if we depend only on each other.
 3. Nobody is bound unless the group funds the project, and a group that funds it is sealed at once.
 4. If I'm told that my withdrawal succeeded, my pledge is never counted, whoever else is running a
-   command and even if the power fails.
+   command and even if the power fails. In a project that was opened with no old spellings (below),
+   that's so whichever apostrophe was typed.
 5. No pledge is sealed twice, and what is sealed never changes.
 6. Nobody's command loses or alters my pledge.
 7. I get a notice once the project is sealed, never before, and it says what I really owe.
+8. A ledger that opened before still opens, and loses no pledge.
 
 ## Other rules
 - The whole of the largest group is sealed, for its full amounts, even if that's more than the goal.
 - Names ignore case and extra spaces, and are shown in lower case. Accents count. A name has at most
   244 bytes, to fit in a file's name, and no `/`, `=` or characters that Unicode counts as invisible.
+- A name is saved, shown and put in its notice's file name with the plain apostrophe, and its bytes are
+  counted so. `ŉ` is `'n`, since Unicode folds it to `ʼn`. A title stays as typed.
+- An old spelling is a name that an earlier version saved with ‘, ’ or ʼ. It stays as it is, in pledges,
+  conditions, the seal and notices. If it has a pledge, `withdraw` with that very spelling (case and
+  spacing aside) means that pledge, and otherwise it means the plain one. `pledge`, `change` and `--if`
+  always mean the plain one.
 - An amount is more than 0, and is typed as digits with at most two decimal places. So `5.000`, `5,000`,
   `+5` and `5e3` are all refused. There's no currency.
 - A pledge with no conditions has to say `--unconditional`, since it could be binding at once.

@@ -23,6 +23,14 @@ cat well/notice-ama.txt
 A pledge may have any number of `--if` conditions and one `--if-total`, and all of them have to be met.
 `change` replaces the conditions along with the amount, so state them again.
 
+Names ignore case and spacing, and ‘, ’ and ʼ are the plain apostrophe, so `N’Golo` is `n'golo`. Other
+names that only look alike, such as `N´Golo`, or Turkish `IŞIK` and `Işık`, are different members. There's
+no fixed list of members, so one person could pledge under both.
+
+If `status` shows a name with a curly apostrophe, an earlier version saved it. To change that pledge,
+first withdraw it, typed with that very apostrophe, and then pledge again, or you'll have two. A condition
+that names the curly spelling isn't met by the new pledge, so its owner has to state it again.
+
 | Exit code | Meaning |
 |-|-|
 | 0 | Done, and on the disk. |

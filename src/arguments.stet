@@ -33,7 +33,8 @@ pub Command is cli.Cli
 Open is cli.Cli { goal as "--goal AMOUNT" }
 Terms is cli.Cli { givers as "--if NAME[=AMOUNT]", total as "--if-total AMOUNT" }
 
-pub data Member { name: Name }
+// Only `withdraw` looks at the old spelling.
+pub data Member { name: Name, old_spelling: Name? = none }
 
 pub Member is Shown {
   fn text(self) -> Text { @name }
@@ -41,7 +42,9 @@ pub Member is Shown {
 
 pub Member is FromText {
   misfit = "has to be a name of 1 to 244 bytes, with no /, = or invisible characters"
-  fn read(text: Str) -> Member? { Member { name: try names.parse(text) } }
+  fn read(text: Str) -> Member? {
+    Member { name: try names.parse(text), old_spelling: names.old_spelling(text) }
+  }
 }
 
 // An amount on the command line. A plain Amount there would be read by `Money.read`.

@@ -7,7 +7,7 @@ import ./arguments { Command, Options }
 import ./ledger { Ledger, Request }
 import ./names { Name }
 import ./report
-import ./shared_folder { Outcome, Problem }
+import ./shared_folder { Answer, Outcome, Problem }
 
 // These rules cover every command, including any that's added later.
 
@@ -59,20 +59,23 @@ claim before shared_folder.create(_, project) {
     }
 }
 
-// A request is the one that was typed, and is made for the account that's running the command.
-claim before shared_folder.ask(_, name, request) {
+// A request is the one that was typed, and is made for the account that's running the command. Only
+// a withdrawal can reach an old spelling.
+claim before shared_folder.ask(_, name, request, old_spelling) {
   Process.user returned request.account()
     and any cli.read<Options>(_, _, _, _, _) returned options {
-      asks_for(options.command, name, request)
+      asks_for(options.command, name, request, old_spelling)
     }
 }
 
-spec fn asks_for(command: Command, name: Name, request: Request) -> Bool {
+spec fn asks_for(command: Command, name: Name, request: Request, old_spelling: Name?) -> Bool {
   match (command, request) {
     (:pledge(member, figure, terms), :add(pledge))
-      | (:change(member, figure, terms), :change(pledge)) =>
-        member.name == name and pledge.amount == figure.amount and terms.are(pledge.conditions)
-    (:withdraw(member), :withdraw(_)) => member.name == name
+      | (:change(member, figure, terms), :change(pledge)) => member.name == name
+        and old_spelling is none
+        and pledge.amount == figure.amount
+        and terms.are(pledge.conditions)
+    (:withdraw(member), :withdraw(_)) => member.name == name and member.old_spelling == old_spelling
     else => false
   }
 }
@@ -123,28 +126,31 @@ spec fn promised_code(outcome: Outcome) -> Int {
   if outcome.notice_failure is none { 0 } else { 4 }
 }
 
-fn ask(path: Path, name: Name, request: Request) -> u8 {
+fn ask(path: Path, name: Name, request: Request, old_spelling: Name? = none) -> u8 {
   claim if succeeds {
-    any shared_folder.ask(_, member, asked) returned outcome {
-      member == name and asked == request and result == promised_code(outcome)
+    any shared_folder.ask(_, member, asked, spelling) returned answer {
+      member == name
+        and asked == request
+        and spelling == old_spelling
+        and result == promised_code(answer.outcome)
     }
   }
 
   // A request gets a receipt, unless it's refused.
   claim if succeeds and result != 1 { Console.print called }
   claim before Console.print(text) {
-    last shared_folder.ask returned outcome
-      and outcome.refusal is none
-      and is_report(text, outcome.ledger, [name])
+    last shared_folder.ask returned answer
+      and answer.outcome.refusal is none
+      and is_report(text, answer.outcome.ledger, [answer.name])
   }
 
-  outcome = shared_folder.ask(path, name, request)
+  Answer { name: meant, outcome } = shared_folder.ask(path, name, request, old_spelling)
   if outcome.refusal is some(reason) {
     _ = check_notices(outcome)
-    return complain(:refused, "{name} {reason.message}")
+    return complain(:refused, "{meant} {reason.message}")
   }
 
-  Console.print(report.receipt(outcome.ledger, name).join("\n"))
+  Console.print(report.receipt(outcome.ledger, meant).join("\n"))
   check_notices(outcome)
 }
 
@@ -165,7 +171,7 @@ fn run(path: Path, command: Command) -> u8 {
       ask(path, member.name, :add(terms.pledge(figure.amount, account)))
     :change(member, figure, terms) =>
       ask(path, member.name, :change(terms.pledge(figure.amount, account)))
-    :withdraw(member) => ask(path, member.name, :withdraw(account))
+    :withdraw(member) => ask(path, member.name, :withdraw(account), member.old_spelling)
     :status => show(shared_folder.look(path))
   }
 }
@@ -203,7 +209,7 @@ fn main() -> u8 {
   claim every cli.read<Options>(_, _, _, _, _) returned options {
     options.command is :open(_, _) | :status
       or (result == 0 or result == 4)
-        == any shared_folder.ask(_, _, _) returned outcome { outcome.refusal is none }
+        == any shared_folder.ask(_, _, _, _) returned answer { answer.outcome.refusal is none }
   }
 
   // A notice that couldn't be written is always reported, even after a refusal.

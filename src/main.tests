@@ -460,3 +460,79 @@ test "a member who withdraws with another apostrophe isn't bound" with scenarios
     expect receipt.starts_with("Well: open, with 600.00 of") and second.exit_code == 1
   })
 }
+
+test "a name is one member whatever its apostrophe, and a title stays as typed" with scenarios {
+  with_folder(() => {
+    open = "The chief’s road: open, with"
+    expect iwill("open 'The chief’s road' --goal 1000") == "{open} 0.00 of 1,000.00 supported\n"
+    expect iwill("pledge N’Golo 400 --unconditional")
+      == "{open} 400.00 of 1,000.00 supported\n  n'golo: 400.00: supported\n"
+    expect_refusal(
+      `pledge "N'Golo" 200 --unconditional`,
+      "n'golo already has a different pledge. Use `change` to replace it",
+    )
+    expect iwill("pledge Ama 300 --if NʼGolo=400") == """
+      {open} 700.00 of 1,000.00 supported
+        ama: 300.00 if n'golo gives at least 400.00: supported
+
+      """
+    expect iwill("withdraw N‘GOLO") == "{open} 0.00 of 1,000.00 supported\n  n'golo: withdrawn\n"
+  })
+}
+
+// An earlier version saved this ledger, in which N'Golo has a plain and a curly pledge.
+fn with_old_ledger(curly: Str, scene: fn()) {
+  saved = `{"title":"Well","goal":1000.00,"pledges":{`
+    + `"n'golo":{"amount":400.00,"conditions":[],"account":0},`
+    + `"n’golo":{"amount":200.00,"conditions":[],"account":0},`
+    + `"ama":{"amount":100.00,"conditions":[{"gives":["n’golo",null]}],"account":0}}}`
+  with_folder(() => {
+    write_file("well/ledger.json", saved.replace("n’golo", curly))
+    scene()
+  })
+}
+
+const curly_names: List<Text> = ["n‘golo", "n’golo", "nʼgolo"]
+
+test "an old ledger keeps its spellings, in pledges, conditions, the seal and notices"
+    with scenarios {
+  curly = each(curly_names)
+  with_old_ledger(curly, () => {
+    expect iwill("status") == """
+      Well: open, with 700.00 of 1,000.00 supported
+        ama: 100.00 if {curly} gives: supported
+        n'golo: 400.00: supported
+        {curly}: 200.00: supported
+
+      """
+    _ = iwill("pledge esi 300 --unconditional")
+    expect_refusal("withdraw {curly}", "{curly} is too late: the pledge is sealed, and binding")
+    for (name, owed) in [("ama", 100), ("n'golo", 400), (curly, 200)] {
+      expect notice(name) is some(text) and text.ends_with("You owe {owed}.00.\n")
+    }
+  })
+}
+
+test "a withdrawal means an old spelling only if that very one has a pledge" with scenarios {
+  (curly, typed) = (each(curly_names), each(curly_names + ["n'golo"]))
+  with_old_ledger(curly, () => {
+    (left, meant) = if typed == curly { (400, curly) } else { (300, "n'golo") }
+    expect iwill(`withdraw " ` + typed.upper_ascii() + ` "`)
+      == "Well: open, with {left}.00 of 1,000.00 supported\n  {meant}: withdrawn\n"
+    expect iwill("status").starts_with("Well: open, with {left}.00 of")
+  })
+}
+
+test "only a withdrawal reaches an old spelling" with scenarios {
+  with_old_ledger("n’golo", () => {
+    expect iwill("change N’Golo 5 --unconditional")
+      == "Well: open, with 305.00 of 1,000.00 supported\n  n'golo: 5.00: supported\n"
+  })
+}
+
+test "which spelling a withdrawal means is settled in its own turn" with scenarios {
+  other = each("well withdraw N’Golo", "well pledge esi 300 --unconditional")
+  with_old_ledger("n’golo", () => {
+    check_concurrent("well withdraw N’Golo", other, reads: ["well status"])
+  })
+}

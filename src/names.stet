@@ -12,13 +12,21 @@ fn is_name(text: Str) -> Bool {
     and text.bytes.all(byte => byte >= ' ' and byte != '/' and byte != '=')
 }
 
-// Returns the name that someone typed, in the one spelling that the program keeps. Case, spacing
-// and the way that an accent was typed make no difference, so "Ama" can withdraw what "ama"
-// pledged.
+// Returns the name that someone typed, in the one spelling that the program keeps. Case, spacing,
+// curly apostrophes and the way that an accent was typed make no difference, so "Ama" can withdraw
+// what "ama" pledged.
 pub fn parse(typed: Str) -> Name? {
+  // The apostrophes come last, since folding the case of ŉ makes one.
+  key = try key_of(typed)
+  Name.of(key.replace("‘", "'").replace("’", "'").replace("ʼ", "'"))
+}
+
+// Returns the name with its apostrophes as they were typed, which is how an old ledger may have it.
+pub fn old_spelling(typed: Str) -> Name? { Name.of(try key_of(typed)) }
+
+fn key_of(typed: Str) -> Text? {
   key = unicode.name_key(unicode.words(typed).join(" "))
-  if key.chars.any(char => not is_visible(char)) { return none }
-  Name.of(key)
+  if key.chars.all(is_visible) { key } else { none }
 }
 
 // An invisible character would let two different names look the same.
@@ -33,7 +41,12 @@ test "one person has one name, however it's typed" {
   expect parse("a".repeat(244)) is not none
 }
 
-// This includes ŉ, whose key begins with ʼ.
+test "a curly apostrophe counts as one byte" {
+  curly = each("‘", "’", "ʼ")
+  expect parse(curly.repeat(244)) == Name.of("'".repeat(244))
+  expect parse(curly.repeat(245)) is none
+}
+
 test "no character puts a curly apostrophe in a name, and no other look-alike is merged" {
   for code in 0..=0x10ffff {
     char = Char.of(u32(code)) else continue

@@ -21,6 +21,9 @@ pub type Problem =
 // How a command left the project. The ledger is durable, even if some notices couldn't be written.
 pub data Outcome { ledger: Ledger, refusal: Refusal?, notice_failure: io.Error? }
 
+// How a request ended, and the name in the ledger that it was taken to mean.
+pub data Answer { name: Name, outcome: Outcome }
+
 // One command's exclusive use of the folder, which lasts until this is dropped or the process dies.
 type Turn { folder: io.Folder, folder_lock: io.Lock, file_lock: io.File }
 
@@ -211,7 +214,7 @@ pub fn look(path: Path) -> Outcome {
 // Carries out a member's request. Every pledge stays locked from the read to the save, and the
 // request and any seal are saved in one step. So a withdrawal comes wholly before a seal or wholly
 // after it.
-pub fn ask(path: Path, name: Name, request: Request) -> Outcome {
+pub fn ask(path: Path, name: Name, request: Request, old_spelling: Name?) -> Answer {
   // A sealed ledger is never written again.
   claim before Turn.save(_, _) { last Turn.load returned was and was.seal is none }
 
@@ -222,44 +225,64 @@ pub fn ask(path: Path, name: Name, request: Request) -> Outcome {
   }
 
   claim if succeeds {
-    Turn.finish(_, result.ledger, result.refusal) returned result
+    Turn.finish(_, result.outcome.ledger, result.outcome.refusal) returned result.outcome
   }
 
   // This very request is applied, once, to the ledger that was read. What's saved and reported is
   // the result, so all that `Ledger.apply` claims is true of the folder's ledger.
-  claim before Ledger.apply(start, member, asked, _) {
+  claim before Ledger.apply(start, _, asked, _) {
     Ledger.apply never called
-      and member == name
       and asked == request
       and last Turn.load returned was
       and identical(was, start)
   }
+
+  // It's applied to the old spelling if that has a pledge, and otherwise to the name. The answer
+  // says which.
+  claim before Ledger.apply(start, member, _, _) {
+    if old_spelling is some(spelling) and start.pledges.has(spelling) {
+      member == spelling
+    } else {
+      member == name
+    }
+  }
+
+  claim if succeeds { Ledger.apply(_, result.name, _, _) called }
 
   claim before Turn.save(_, saved) {
     any Ledger.apply(applied, _, _, _) returned _ { identical(applied, saved) }
   }
 
   claim if succeeds {
-    if result.refusal is some(reason) {
+    if result.outcome.refusal is some(reason) {
       Turn.save never called and any Ledger.apply(_, _, _, _) failed why { why == reason }
     } else {
-      any Ledger.apply(applied, _, _, _) returned _ { identical(applied, result.ledger) }
+      any Ledger.apply(applied, _, _, _) returned _ { identical(applied, result.outcome.ledger) }
     }
   }
 
   // A withdrawal that isn't refused has left the pledge out of that ledger, or out of its seal.
-  claim if succeeds and result.refusal is none and request is :withdraw(_) {
-    if result.ledger.seal is some(seal) {
-      not seal.group.has(name)
+  claim if succeeds and result.outcome.refusal is none and request is :withdraw(_) {
+    if result.outcome.ledger.seal is some(seal) {
+      not seal.group.has(result.name)
     } else {
-      not result.ledger.pledges.has(name)
+      not result.outcome.ledger.pledges.has(result.name)
     }
   }
 
   turn = enter(path)
   found = turn.load()
+  meant = if old_spelling is some(spelling) and found.pledges.has(spelling) {
+    spelling
+  } else {
+    name
+  }
+
   var ledger = copy found
-  ledger.apply(name, request, Clock.now()) catch reason { return turn.finish(found, reason) }
+  ledger.apply(meant, request, Clock.now()) catch reason {
+    return Answer { name: meant, outcome: turn.finish(found, reason) }
+  }
+
   if ledger != found { turn.save(ledger) }
-  turn.finish(ledger)
+  Answer { name: meant, outcome: turn.finish(ledger) }
 }

@@ -75,3 +75,9 @@ mkdir roof
 expect_exit 0 roof open Roof --goal 1
 expect_exit 0 roof pledge "$longest" 1 --unconditional
 expect_text "roof/notice-$longest.txt" 'You owe 1.00.'
+
+# So does the longest that's typed with curly apostrophes, which is three times the size.
+mkdir wall
+expect_exit 0 wall open Wall --goal 1
+expect_exit 0 wall pledge "$(echo "$longest" | sed "s/0/’/g")" 1 --unconditional
+expect_text "wall/notice-$(echo "$longest" | tr 0 "'").txt" 'You owe 1.00.'
