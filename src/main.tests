@@ -536,3 +536,15 @@ test "which spelling a withdrawal means is settled in its own turn" with scenari
     check_concurrent("well withdraw N’Golo", other, reads: ["well status"])
   })
 }
+
+const old_notices = "this folder has notices from an earlier project, so another folder is needed"
+
+test "a project doesn't start among the notices of one whose ledger was deleted" with scenarios {
+  with_pledges(() => {
+    _ = iwill(sealing_pledge)
+    remove_file("well/ledger.json")
+    expect_refusal(each("open Road --goal 500", "open Well --goal 1000"), old_notices)
+    expect_refusal("status", "there's no project in this folder. Start one with `open`")
+    expect_notices()
+  })
+}
