@@ -24,6 +24,14 @@ claim before shared_folder.Turn.save(_, _) {
       or (last shared_folder.Turn.load returned was and was.seal is none))
 }
 
+// A project starts only in a folder that was listed, with the locks held, and had no notices.
+claim before io.Folder.list_names(_, _) { shared_folder.take_turn returned _ }
+
+claim before shared_folder.Turn.save(_, _) {
+  shared_folder.Turn.load returned _
+    or (last io.Folder.list_names(_, "") returned files and not shared_folder.has_a_notice(files))
+}
+
 // Only these two say what they save, so a new command has to go through one of them.
 claim never uses shared_folder.Turn.save except [shared_folder.create, shared_folder.ask]
 

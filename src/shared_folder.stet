@@ -170,6 +170,10 @@ fn Turn.finish(take self, take ledger: Ledger, refusal: Refusal? = none) -> Outc
   Outcome { ledger, refusal, notice_failure }
 }
 
+pub spec fn has_a_notice(files: [Text]) -> Bool {
+  any file in files { file.starts_with("notice-") and file.ends_with(".txt") }
+}
+
 // Starts a project in a folder. It succeeds if that very project is already there.
 pub fn create(path: Path, project: Ledger) -> Outcome {
   // It never saves over a ledger that's there, even one that can't be read.
