@@ -11,9 +11,6 @@ SPEC.md is silent on these. Each is followed by what the program does today.
   largest group, and the program would have to choose between members.
 - **Who may act for a member?** Any account that can write to the folder may pledge under a name that
   is free, so a secretary can enter pledges for others. Only that account may change or withdraw it.
-- **What if `ledger.json` is deleted from a sealed folder?** `open` starts a new project there. The old
-  notices stay, saying what was owed before, until the new seal overwrites those of the same names. The
-  alternative is to refuse a folder that has notices.
 
 ## Rules that must always hold
 1. If my pledge is sealed, every condition that I set is met by the people sealed with me.
@@ -26,6 +23,7 @@ SPEC.md is silent on these. Each is followed by what the program does today.
 6. Nobody's command loses or alters my pledge.
 7. I get a notice once the project is sealed, never before, and it says what I really owe.
 8. A ledger that opened before still opens, and loses no pledge.
+9. A project never starts in a folder that has another project's notices.
 
 ## Other rules
 - The whole of the largest group is sealed, for its full amounts, even if that's more than the goal.

@@ -45,6 +45,9 @@ that names the curly spelling isn't met by the new pledge, so its owner has to s
 `flock`, which locks every pledge, and then saves its change and any seal in one rename. Linux
 releases the locks if the command is killed, and the next command writes any notices that are missing.
 
+Each project needs its own folder. Where there's no ledger, `open` refuses a folder that has anything
+named `notice-*.txt`, and leaves those as they are. If it can't list the folder, it exits with 3.
+
 Whoever can enter the folder can read the pledges. Whoever can write to it takes part, and is trusted
 not to replace the ledger by hand. A folder that's copied between machines by a sync service won't
 work, because locks don't travel with it.

@@ -103,6 +103,10 @@ fn explain(problem: Problem) -> u8 {
   match problem {
     :no_project => complain(:refused, "there's no project in this folder. Start one with `open`")
     :other_project => complain(:refused, "this folder already has another project")
+    :old_notices => complain(
+      :refused,
+      "this folder has notices from an earlier project, so another folder is needed",
+    )
     :sticky_folder => complain(:refused, "members can't share a folder that has the sticky bit")
     :damaged(e) => complain(:folder_failed, "the ledger is damaged: {e}")
     :save_unconfirmed(e) =>

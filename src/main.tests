@@ -1,6 +1,6 @@
 // These tests run the real main on a simulated machine.
 import sim
-import system { Disks, FakeDisk }
+import system { Disks, FakeDisk, FakeEnv }
 import tasks
 import unix { FakeProcess, ProcessControl }
 import server/scenarios { CommandResult, check_all_or_nothing, check_concurrent }
@@ -547,4 +547,48 @@ test "a project doesn't start among the notices of one whose ledger was deleted"
     expect_refusal("status", "there's no project in this folder. Start one with `open`")
     expect_notices()
   })
+}
+
+test "anything that's named like a notice keeps a project out, and is left as it is"
+    with scenarios {
+  file = "well/" + each("notice-ama.txt", "notice-.txt", "notice-N’Golo.txt", "notice-a.txt/inside")
+  with_folder(() => {
+    write_file(file, "You owe 600.00.\n")
+    expect_refusal("open Road --goal 500", old_notices)
+    expect read_file("well/ledger.json") is none and read_file(file) == "You owe 600.00.\n"
+  })
+}
+
+test "other files don't keep a project out" with scenarios {
+  with_folder(() => {
+    for file in [
+      "notice.txt",
+      "notice-board.pdf",
+      "notice-ama.txt.bak",
+      "old-notice-ama.txt",
+      "Notice-ama.txt",
+      "old/notice-ama.txt",
+    ] {
+      write_file("well/{file}", "")
+    }
+
+    expect iwill("open Road --goal 500") == "Road: open, with 0.00 of 500.00 supported\n"
+  })
+}
+
+test "a project doesn't start in a folder that can't be listed"
+    with Fs, Disk, Disks, FileInfo, FileControl = FakeDisk.new(),
+      Process, ProcessControl = FakeProcess.new(),
+      Env = FakeEnv.new() {
+  io.make_folders("well")
+  Env.args.answer_next(["well", "open", "Road", "--goal", "500"])
+  Fs.list.answer_next(each(:failed(:denied), :failed(:missing), :timed_out))
+  expect main() == 3
+  expect not io.exists("well/ledger.json")
+}
+
+test "opening a project again succeeds while another command seals it" with scenarios {
+  (open, seal) = ("well open Well --goal 1000", Racer.seal.arguments)
+  (first, second) = each((open, seal), (seal, open))
+  with_pledges(() => check_concurrent(first, second, reads: ["well status"]))
 }

@@ -14,6 +14,7 @@ const draft_file = ".draft"
 pub type Problem =
   | no_project
   | other_project
+  | old_notices
   | sticky_folder
   | damaged(json.Error)
   | save_unconfirmed(io.Error)  // The new ledger may or may not be in place.
@@ -93,6 +94,10 @@ fn Turn.has_ledger(self) -> Bool {
   claim if succeeds { io.Folder.exists(_, ledger_file) returned result }
 
   @folder.exists(ledger_file)
+}
+
+fn Turn.has_notices(self) -> Bool {
+  @folder.list_names().any(file => file.starts_with("notice-") and file.ends_with(".txt"))
 }
 
 fn Turn.load(self) -> Ledger {
@@ -183,6 +188,13 @@ pub fn create(path: Path, project: Ledger) -> Outcome {
     result.ledger.title == project.title and result.ledger.goal == project.goal
   }
 
+  // It's refused for old notices only if there are some, and no ledger. Then nothing is written.
+  claim if fails Problem.old_notices {
+    last Turn.has_ledger returned false
+      and (last io.Folder.list_names(_, "") returned files and has_a_notice(files))
+      and Turn.put never called
+  }
+
   folder = io.Folder.open_to_edit(path)
 
   // In a sticky folder, such as /tmp, one member can't replace a ledger that another has saved.
@@ -190,6 +202,7 @@ pub fn create(path: Path, project: Ledger) -> Outcome {
 
   turn = take_turn(folder)
   if not turn.has_ledger() {
+    if turn.has_notices() { fail Problem.old_notices }
     turn.save(project)
     return turn.finish(project)
   }

@@ -31,6 +31,17 @@ mkdir -m 1777 sticky
 expect_exit 1 sticky open Well --goal 1000
 expect_text err 'sticky bit'
 
+# A notice keeps a project out even if it's a broken link or its name isn't UTF-8. Other files don't.
+mkdir used
+touch "used/$(printf 'caf\351.txt')"
+for notice in notice-ama.txt "$(printf 'notice-\351.txt')"; do
+  ln -s nowhere "used/$notice"
+  expect_exit 1 used open Road --goal 500
+  expect_text err 'notices from an earlier project'
+  rm "used/$notice"
+done
+expect_exit 0 used open Road --goal 500
+
 # A member with a strict umask still leaves files that the others can use.
 umask 077
 mkdir -m 2770 well
