@@ -41,6 +41,9 @@ that names the curly spelling isn't met by the new pledge, so its owner has to s
 | Other | The command was killed, or couldn't print (101, or 141 for a closed pipe). A change may have been saved, so check `status`. |
 
 ## The folder
+The folder is on a local disk of one machine, which the members log in to. Network disks such as NFS
+aren't supported, and neither is a folder that a sync service copies. The program doesn't detect them.
+
 `ledger.json` has the pledges and the seal. A command locks the folder and `ledger.lock` with
 `flock`, which locks every pledge, and then saves its change and any seal in one rename. Linux
 releases the locks if the command is killed, and the next command writes any notices that are missing.
@@ -49,8 +52,7 @@ Each project needs its own folder. Where there's no ledger, `open` refuses a fol
 named `notice-*.txt`, and leaves those as they are. If it can't list the folder, it exits with 3.
 
 Whoever can enter the folder can read the pledges. Whoever can write to it takes part, and is trusted
-not to replace the ledger by hand. A folder that's copied between machines by a sync service won't
-work, because locks don't travel with it.
+not to replace the ledger by hand.
 
 ## What's proved
 Each proof is about one run of one command. It starts from the options as they were read, and ends at
@@ -61,6 +63,8 @@ the calls that write a file or print.
   only if it says so. An `--if NAME=AMOUNT` whose amount can't be read never becomes a plain `--if NAME`.
 - The request that's applied is the one that was given, for the account that ran the command. A project
   starts with the goal that was given, and with no pledges.
+- A withdrawal is applied to the old spelling of its name exactly if the ledger has a pledge under that.
+  Every other request is applied to the name itself. The receipt is about the one that was used.
 
 **Who is sealed**
 - Every condition of every sealed pledge is met by the sealed group itself, and that group funds the
@@ -78,6 +82,9 @@ the calls that write a file or print.
 - Nothing is sealed twice. A command saves the ledger once at most, after taking both locks, and only
   where it has just found no ledger or has read one that isn't sealed. `open` never saves over a ledger.
   A ledger that's saved is either a new project or the result of one request.
+- A project starts only if the folder was listed after the locks were taken, and had nothing named
+  `notice-*.txt`. `open` is refused for notices only if there are some and there's no ledger, and then it
+  has written neither a ledger nor a notice.
 - The JSON that's saved stands for exactly that ledger, and a ledger that's read is what its JSON says.
 - Apart from the lock file and a draft, a command writes only the ledger and the notices. Each is synced
   before it's renamed into place, and a save of the ledger succeeds only once the folder is synced too.
@@ -101,11 +108,12 @@ the calls that write a file or print.
   power cuts and disk errors. So "a successful withdrawal is never counted" is proved of one command, and
   tested across several: on a simulated machine, and with real processes that race and are killed.
 - That a command works at all when the disk does. The proofs would let it fail with exit code 3.
-- Turning the typed words into options, names and amounts, and writing an amount in digits.
+- Turning the typed words into options, names and amounts, and writing an amount in digits. So it's only
+  tested that the apostrophes make one member, with every Unicode character and with drawn spellings.
+- That a ledger which an earlier version saved still opens.
 - The rest of the wording: the list of a pledge's conditions, what a pledge is waiting for, the total of
   an open project, a notice's date and totals, and the message of a refusal. Drawn runs of commands
   compare the output and the notices with a plain model that tries every possible group.
 - That the search is quick. A command takes 0.1 to 0.3 s with 100,000 pledges in one chain. The one that
   seals also waits for the disk once for each notice.
-- Several Linux accounts are only simulated. Network disks such as NFS haven't been tried at all, and one
-  that shows another machine an old ledger after it has taken the locks could lose a withdrawal.
+- Several Linux accounts are only simulated.
