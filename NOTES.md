@@ -1,9 +1,9 @@
 # Notes
 
 ## Open questions
-- **Should `pledge` refuse a name that has a pledge under an old spelling (below)?** It doesn't, since only
-  `withdraw` has to reach one. So in an old ledger, a member who repeats `pledge N’Golo` gets a second
-  pledge as `n'golo`, and both can be sealed. README.md tells them to withdraw the old one first.
+- **Should `fill` refuse a name that has a pledge under both the plain and an old spelling (below)?** It
+  doesn't, since the ticket refuses only a name whose pledges are all under old ones. So the limit covers
+  the plain pledge alone, and the old one can be sealed beside it. README.md says to withdraw the old one.
 
 ## Rules that must always hold
 1. If my pledge is sealed, every condition that I set is met by the people sealed with me.
@@ -17,6 +17,9 @@
 7. I get a notice once the project is sealed, never before, and it says what I really owe.
 8. A ledger that opened before still opens, and loses no pledge.
 9. A project never starts in a folder that has another project's notices.
+10. A figure is exact: if nothing else changes, pledging it seals the project, and a cent less doesn't.
+11. `fill` either seals the project with me in it or changes no pledge, whoever else is running a
+    command. It never binds me for more than my limit, or drops my conditions.
 
 ## Other rules
 - A folder holds one project, and its seal closes it. Pledges that were set aside at that moment are
@@ -25,7 +28,7 @@
 - There are no negative conditions, such as "unless my brother gives". With those there may be no
   largest group.
 - Any account that can write to the folder may pledge under a free name, so a secretary can enter
-  pledges for others. Only that account may change or withdraw the pledge.
+  pledges for others. Only that account may change or withdraw the pledge, or raise it with `fill`.
 - The whole of the largest group is sealed, for its full amounts, even if that's more than the goal.
 - Names ignore case and extra spaces, and are shown in lower case. Accents count. A name has at most
   244 bytes, to fit in a file's name, and no `/`, `=` or characters that Unicode counts as invisible.
@@ -33,23 +36,36 @@
   counted so. `ŉ` is `'n`, since Unicode folds it to `ʼn`. A title stays as typed.
 - An old spelling is a name that an earlier version saved with ‘, ’ or ʼ. It stays as it is, in pledges,
   conditions, the seal and notices. If it has a pledge, `withdraw` with that very spelling (case and
-  spacing aside) means that pledge, and otherwise it means the plain one. `pledge`, `change` and `--if`
-  always mean the plain one.
+  spacing aside) means that pledge, and otherwise it means the plain one. Every other command, and
+  `--if`, always means the plain one.
+- While a name has a pledge only under an old spelling, whichever account made it, `pledge` and `fill`
+  are refused, and say which spelling to withdraw first. After the seal, they say that it's too late.
+  Such a name has no figure, and neither has an old spelling itself, even one that's only in a condition.
 - An amount is more than 0, and is typed as digits with at most two decimal places. So `5.000`, `5,000`,
   `+5` and `5e3` are all refused. There's no currency.
-- A pledge with no conditions has to say `--unconditional`, since it could be binding at once.
+- A pledge with no conditions has to say `--unconditional`, since it could be binding at once. The
+  exception is one that `fill` makes, which always is.
 - Only `--if` may be repeated, and each one counts, even if two name the same member. Any other option
   that's given twice, such as `--if-total` or `--goal`, is a mistake in the command line.
 - A condition may name someone who hasn't pledged yet, but not the pledge's own member.
 - `pledge` doesn't replace a different pledge, and `change` doesn't create one.
 - Repeating an `open`, `pledge` or `change` that has taken effect succeeds and changes nothing. After
   the seal, that's so only for a pledge that was sealed.
+- A name's figure is the least amount at which its pledge would seal the project, with its conditions
+  and every other pledge as they are. A name with no pledge is taken to give unconditionally. A newcomer,
+  who is in no pledge or condition, always has a figure. It doesn't depend on which account asks.
+- `gap` lists the names that need less new money than a newcomer, the least first and then by name. It
+  alters no pledge, and holds no lock while it works out the figures. That takes two seconds at most in
+  an ordinary drive of 1,000 pledges.
+- `fill` makes or raises a pledge to exactly its figure, if that's within `--up-to`. If the pledge is
+  another account's, the refusal says that, and not the figure. After the seal, `fill` succeeds only if
+  this account's pledge under that name is sealed within the limit, whichever command made it.
 - Withdrawing a name that has no pledge is refused, even the second time, so that a mistyped name is
   never reported as withdrawn.
 - After the seal, withdrawing a pledge that was set aside succeeds, and it stays listed as not counted.
 - A project's title and goal can't be changed.
 - `open` needs a folder that exists, and refuses one with the sticky bit, such as /tmp.
-- A command waits for the locks for as long as another holds them. `status` takes them too, so it
-  doesn't work on a read-only disk.
+- A command waits for the locks for as long as another holds them. `status` and `gap` take them too, so
+  they don't work on a read-only disk.
 - A notice that's deleted or edited is written again by the next command, other than an `open` that's
   refused, which leaves the folder's project alone.
