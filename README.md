@@ -28,8 +28,9 @@ names that only look alike, such as `N´Golo`, or Turkish `IŞIK` and `Işık`, 
 no fixed list of members, so one person could pledge under both.
 
 If `status` shows a name with a curly apostrophe, an earlier version saved it. To change that pledge,
-first withdraw it, typed with that very apostrophe, and then pledge again, or you'll have two. A condition
-that names the curly spelling isn't met by the new pledge, so its owner has to state it again.
+first withdraw it, typed with that very apostrophe, and then pledge again. Until then, a new pledge under
+that name is refused. A condition that names the curly spelling isn't met by the new pledge, so its owner
+has to state it again.
 
 | Exit code | Meaning |
 |-|-|

@@ -3,7 +3,7 @@
 import json { Json }
 import ./money { Amount }
 import ./names { Name }
-import ./pledges { Group, Pledge, Pledges }
+import ./pledges { Group, Pledge, Pledges, only_old_spelling }
 import ./search
 import ./support { depends_on, given, leaves_nobody_out, nobody_can_fund, supports_itself }
 
@@ -49,13 +49,26 @@ pub spec fn Request.account(self) -> Int {
   }
 }
 
-pub table Refusal | message: Str {
-  already_pledged | "already has a different pledge. Use `change` to replace it"
-  no_pledge       | "has no pledge"
-  other_account   | "has a pledge from another account, and only that one can alter it"
-  depends_on_self | "can't be named in their own conditions"
-  sealed          | "is too late: the pledge is sealed, and binding"
-  closed          | "is too late: the project was funded and sealed without this pledge"
+pub type Refusal =
+  | already_pledged
+  | old_spelling(Name)
+  | no_pledge
+  | other_account
+  | depends_on_self
+  | sealed
+  | closed
+
+// These words follow the member's name.
+pub fn Refusal.message(self) -> Text {
+  match self {
+    :already_pledged => "already has a different pledge. Use `change` to replace it"
+    :old_spelling(saved) => "has a pledge under the old spelling {saved}, so withdraw that first"
+    :no_pledge => "has no pledge"
+    :other_account => "has a pledge from another account, and only that one can alter it"
+    :depends_on_self => "can't be named in their own conditions"
+    :sealed => "is too late: the pledge is sealed, and binding"
+    :closed => "is too late: the project was funded and sealed without this pledge"
+  }
 }
 
 pub fn Ledger.new(title: Title, goal: Amount) -> Ledger {
@@ -104,13 +117,14 @@ pub fn Ledger.apply(edit self, name: Name, request: Request, now: Moment) {
   }
 
   // Until the seal, nobody is stuck with a pledge or kept from making one. `add` never replaces a
-  // different pledge, and `change` never brings back one that was withdrawn.
+  // different pledge or doubles one under an old spelling, and `change` never brings back one that
+  // was withdrawn.
   claim if (old @seal) is none {
     spec current = (old @pledges).get(name)
     spec is_mine = current is some(pledge) and pledge.account == request.account()
+    spec is_free = current is none and only_old_spelling(old @pledges, name) is none
     match request {
-      :add(pledge) =>
-        succeeds == ((current is none or current == pledge) and not depends_on(pledge, name))
+      :add(pledge) => succeeds == ((is_free or current == pledge) and not depends_on(pledge, name))
       :change(pledge) => succeeds == (is_mine and not depends_on(pledge, name))
       :withdraw(_) => succeeds == is_mine
     }
@@ -161,6 +175,7 @@ fn Ledger.refusal_to_set(self, name: Name, pledge: Pledge, is_new: Bool) -> Refu
     return if @pledges.get(name) == pledge { none } else { :sealed }
   }
 
+  if is_new and only_old_spelling(@pledges, name) is some(saved) { return :old_spelling(saved) }
   if pledge.names(name) { return :depends_on_self }
   current = @pledges.get(name) else return if is_new { none } else { :no_pledge }
   if current.account != pledge.account { return :other_account }

@@ -159,7 +159,7 @@ fn ask(path: Path, name: Name, request: Request, old_spelling: Name? = none) -> 
   Answer { name: meant, outcome } = shared_folder.ask(path, name, request, old_spelling)
   if outcome.refusal is some(reason) {
     _ = check_notices(outcome)
-    return complain(:refused, "{meant} {reason.message}")
+    return complain(:refused, "{meant} {reason.message()}")
   }
 
   Console.print(report.receipt(outcome.ledger, meant).join("\n"))

@@ -344,7 +344,7 @@ test "any run of commands prints and writes just what the model says" (goal: Tar
     for step in steps.map(drawn => wording.typable(drawn)) {
       name = step.person().member()
       if project.take_step(step, account: 0) is some(reason) {
-        expect_refusal(wording.typed(step), "{name} {reason.message}")
+        expect_refusal(wording.typed(step), "{name} {reason.message()}")
       } else {
         expect iwill(wording.typed(step)) == wording.report(project, [name])
       }
@@ -527,6 +527,55 @@ test "only a withdrawal reaches an old spelling" with scenarios {
   with_old_ledger("n’golo", () => {
     expect iwill("change N’Golo 5 --unconditional")
       == "Well: open, with 305.00 of 1,000.00 supported\n  n'golo: 5.00: supported\n"
+  })
+}
+
+// An earlier version saved this ledger, in which this spelling has the only pledge.
+fn with_only_old_spelling(curly: Str, scene: fn()) {
+  saved = `{"title":"Well","goal":1000.00,"pledges":{`
+    + `"n’golo":{"amount":500.00,"conditions":[],"account":0}}}`
+  with_folder(() => {
+    write_file("well/ledger.json", saved.replace("n’golo", curly))
+    scene()
+  })
+}
+
+fn withdraw_first(name: Str, curly: Str) -> Text {
+  "{name} has a pledge under the old spelling {curly}, so withdraw that first"
+}
+
+test "a member who repeats a pledge that has an old spelling isn't bound twice" with scenarios {
+  (curly, typed) = (each(curly_names), each("N’Golo", `"N'Golo"`))
+  with_only_old_spelling(curly, () => {
+    saved = read_file("well/ledger.json")
+    expect_refusal("pledge {typed} 500 --unconditional", withdraw_first("n'golo", curly))
+    expect_refusal("change {typed} 500 --unconditional", "n'golo has no pledge")
+    expect read_file("well/ledger.json") == saved
+
+    _ = iwill("withdraw {curly}")
+    expect iwill("pledge {typed} 500 --unconditional")
+      == "Well: open, with 500.00 of 1,000.00 supported\n  n'golo: 500.00: supported\n"
+  })
+}
+
+test "an old spelling may mix its apostrophes, and keeps out only its own name" with scenarios {
+  curly = "sa'ad n’diʼaye"
+  pledge = `pledge "Sa'ad N'Di'aye" 5 --unconditional`
+  with_only_old_spelling(curly, () => {
+    expect_refusal(pledge, withdraw_first("sa'ad n'di'aye", curly))
+
+    // Once it's sealed, the old pledge can't be withdrawn.
+    expect iwill("pledge N’Golo 500 --unconditional").starts_with("Well: sealed")
+    expect_refusal(
+      pledge,
+      "sa'ad n'di'aye is too late: the project was funded and sealed without this pledge",
+    )
+  })
+}
+
+test "a name with a pledge under both spellings can repeat its plain one" with scenarios {
+  with_old_ledger("n’golo", () => {
+    expect iwill("pledge N’Golo 400 --unconditional").ends_with("  n'golo: 400.00: supported\n")
   })
 }
 

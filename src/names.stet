@@ -17,8 +17,16 @@ fn is_name(text: Str) -> Bool {
 // what "ama" pledged.
 pub fn parse(typed: Str) -> Name? {
   // The apostrophes come last, since folding the case of ŉ makes one.
-  key = try key_of(typed)
-  Name.of(key.replace("‘", "'").replace("’", "'").replace("ʼ", "'"))
+  Name.of(with_plain_apostrophes(try key_of(typed)))
+}
+
+fn with_plain_apostrophes(text: Str) -> Text {
+  text.replace("‘", "'").replace("’", "'").replace("ʼ", "'")
+}
+
+// Returns whether an earlier version saved `saved` for what is now typed as `name`.
+pub fn is_old_spelling_of(saved: Name, name: Name) -> Bool {
+  name.has('\'') and saved != name and with_plain_apostrophes(saved) == name
 }
 
 // Returns the name with its apostrophes as they were typed, which is how an old ledger may have it.

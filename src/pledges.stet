@@ -23,6 +23,23 @@ pub fn Pledge.names(self, member: Name) -> Bool {
   @conditions.any(condition => condition is :gives(name, _) and name == member)
 }
 
+// Returns the old spelling that has this member's pledge, if they have none under their own name.
+pub fn only_old_spelling(pledges: Pledges, member: Name) -> Name? {
+  claim (result is none)
+    == (pledges.has(member)
+      or every saved, _ in pledges { not names.is_old_spelling_of(saved, member) })
+  claim if result is some(saved) {
+    pledges.has(saved) and names.is_old_spelling_of(saved, member)
+  }
+
+  if pledges.has(member) { return none }
+  for saved, _ in pledges {
+    if names.is_old_spelling_of(saved, member) { return saved }
+  }
+
+  none
+}
+
 pub fn Condition.describe(self) -> Text {
   match self {
     :gives(name, none) => "{name} gives"
