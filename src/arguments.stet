@@ -9,20 +9,20 @@ import ./pledges { Condition, Pledge }
 pub data Options { folder: cli.File, command: Command }
 
 pub type Command =
-  | open(title: Title, Open)                     // start a project in the folder
-  | pledge(name: Member, amount: Figure, Terms)  // make a pledge
-  | change(name: Member, amount: Figure, Terms)  // replace a pledge and all of its conditions
-  | withdraw(name: Member)                       // take a pledge back
-  | status                                       // show who is in, and what the rest wait for
+  | open(title: Title, Open)                          // start a project in the folder
+  | pledge(name: Member, amount: TypedAmount, Terms)  // make a pledge
+  | change(name: Member, amount: TypedAmount, Terms)  // replace a pledge and all of its conditions
+  | withdraw(name: Member)                            // take a pledge back
+  | status                                            // show who is in, and what the rest wait for
 
 pub data Open {
-  goal: Figure,  // what the project costs
+  goal: TypedAmount,  // what the project costs
 }
 
 // A pledge can become binding at once, so one with no conditions has to say that it means it.
 pub data Terms {
   givers: List<Giver>,  // only if this member gives too, or gives at least this much
-  total: Figure?,       // only if the group gives this much, counting this pledge
+  total: TypedAmount?,  // only if the group gives this much, counting this pledge
   unconditional: Bool,  // whatever the others do
 }
   where unconditional == (givers.is_empty() and total is none),
@@ -48,15 +48,15 @@ pub Member is FromText {
 }
 
 // An amount on the command line. A plain Amount there would be read by `Money.read`.
-pub data Figure { amount: Amount }
+pub data TypedAmount { amount: Amount }
 
-pub Figure is Shown {
+pub TypedAmount is Shown {
   fn text(self) -> Text { @amount.text() }
 }
 
-pub Figure is FromText {
+pub TypedAmount is FromText {
   misfit = "has to be more than 0, with at most two decimal places, as in 5000 or 12.50"
-  fn read(text: Str) -> Figure? { Figure { amount: try money.parse(text) } }
+  fn read(text: Str) -> TypedAmount? { TypedAmount { amount: try money.parse(text) } }
 }
 
 pub data Giver { name: Name, at_least: Amount? }

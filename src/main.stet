@@ -78,10 +78,10 @@ claim before shared_folder.ask(_, name, request, old_spelling) {
 
 spec fn asks_for(command: Command, name: Name, request: Request, old_spelling: Name?) -> Bool {
   match (command, request) {
-    (:pledge(member, figure, terms), :add(pledge))
-      | (:change(member, figure, terms), :change(pledge)) => member.name == name
+    (:pledge(member, typed, terms), :add(pledge))
+      | (:change(member, typed, terms), :change(pledge)) => member.name == name
         and old_spelling is none
-        and pledge.amount == figure.amount
+        and pledge.amount == typed.amount
         and terms.are(pledge.conditions)
     (:withdraw(member), :withdraw(_)) => member.name == name and member.old_spelling == old_spelling
     else => false
@@ -179,10 +179,10 @@ fn run(path: Path, command: Command) -> u8 {
   account = Process.user()
   match command {
     :open(title, open) => show(shared_folder.create(path, Ledger.new(title, open.goal.amount)))
-    :pledge(member, figure, terms) =>
-      ask(path, member.name, :add(terms.pledge(figure.amount, account)))
-    :change(member, figure, terms) =>
-      ask(path, member.name, :change(terms.pledge(figure.amount, account)))
+    :pledge(member, typed, terms) =>
+      ask(path, member.name, :add(terms.pledge(typed.amount, account)))
+    :change(member, typed, terms) =>
+      ask(path, member.name, :change(terms.pledge(typed.amount, account)))
     :withdraw(member) => ask(path, member.name, :withdraw(account), member.old_spelling)
     :status => show(shared_folder.look(path))
   }

@@ -5,7 +5,7 @@ import tasks
 import unix { FakeProcess, ProcessControl }
 import server/scenarios { CommandResult, check_all_or_nothing, check_concurrent }
 import server/scenarios { move_clock, power_loss, read_file, remove_file, run_command, write_file }
-import ./arguments { Figure, Member, Open, Terms }
+import ./arguments { Member, Open, Terms, TypedAmount }
 import ./model { Person, Project, Step, Target }
 import ./wording
 
@@ -426,14 +426,14 @@ test "another account can pledge and seal, but can't alter a pledge that isn't i
   ama = Member { name: "ama" }
   terms = Terms { givers: [], total: none, unconditional: true }
   io.make_folders("well")
-  expect run("well", :open("Well", Open { goal: Figure { amount: 100 } })) == 0
-  expect run("well", :pledge(ama, Figure { amount: 60 }, terms)) == 0
+  expect run("well", :open("Well", Open { goal: TypedAmount { amount: 100 } })) == 0
+  expect run("well", :pledge(ama, TypedAmount { amount: 60 }, terms)) == 0
 
   Process.own_user = 1001
   Fs.user = 1001
   expect run("well", :withdraw(ama)) == 1
-  expect run("well", :change(ama, Figure { amount: 100 }, terms)) == 1
-  expect run("well", :pledge(Member { name: "kofi" }, Figure { amount: 40 }, terms)) == 0
+  expect run("well", :change(ama, TypedAmount { amount: 100 }, terms)) == 1
+  expect run("well", :pledge(Member { name: "kofi" }, TypedAmount { amount: 40 }, terms)) == 0
   expect io.read_text("well/notice-ama.txt").ends_with("You owe 60.00.\n")
 }
 
