@@ -86,6 +86,24 @@ pub fn best_group(pledges: Pledges) -> Group {
   Set.of(best)
 }
 
+// The name's pledge at another amount. One with no pledge gives unconditionally.
+fn offered(pledges: Pledges, name: Name, amount: Amount, account: Int) -> Pledge {
+  Pledge { amount, conditions: pledges.get(name)?.conditions else [], account }
+}
+
+// Tries each amount in turn. The model's amounts and targets are whole and at most 12, so nothing
+// changes between one cent and 1, between two whole amounts or above 12.
+pub fn figure(pledges: Pledges, goal: Target, name: Name) -> Amount? {
+  for amount in [Amount.units(1)] + List.filled_by(12, below => whole(below + 1)) {
+    var tried = copy pledges
+    tried[name] = offered(pledges, name, amount, account: 0)
+    best = best_group(tried)
+    if best.has(name) and cents_from(tried, best.keys()) >= goal * 100 { return amount }
+  }
+
+  none
+}
+
 pub data Project { goal: Target, pledges: Pledges = Map(), sealed: Group? = none }
 
 // Takes a step, or returns why it's refused.

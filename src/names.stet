@@ -24,6 +24,9 @@ fn with_plain_apostrophes(text: Str) -> Text {
   text.replace("‘", "'").replace("’", "'").replace("ʼ", "'")
 }
 
+// Returns whether only an earlier version could have saved this name.
+pub fn is_old_spelling(name: Name) -> Bool { with_plain_apostrophes(name) != name }
+
 // Returns whether an earlier version saved `saved` for what is now typed as `name`.
 pub fn is_old_spelling_of(saved: Name, name: Name) -> Bool {
   name.has('\'') and saved != name and with_plain_apostrophes(saved) == name
