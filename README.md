@@ -16,12 +16,17 @@ iwill well pledge Yaw 900 --if Abena                 # if Abena gives anything
 iwill well change Esi 250 --if-total 1000            # if the group gives 1,000, counting Esi
 iwill well withdraw Yaw
 iwill well status                                    # says what each pledge is waiting for
+iwill well gap                                       # says who could seal it, and with how much
 iwill well pledge Kofi 350 --if Ama                  # this one seals Ama, Esi and Kofi
 cat well/notice-ama.txt
 ```
 
 A pledge may have any number of `--if` conditions and one `--if-total`, and all of them have to be met.
 `change` replaces the conditions along with the amount, so state them again.
+
+A name's *figure* is the least amount at which its pledge would seal the project, with its conditions and
+every other pledge as they are. `gap` shows the figure of a newcomer, who is in no pledge or condition, and
+then every name that needs less new money than that. `gap Kofi` shows just Kofi's, if he has one.
 
 Names ignore case and spacing, and ‘, ’ and ʼ are the plain apostrophe, so `N’Golo` is `n'golo`. Other
 names that only look alike, such as `N´Golo`, or Turkish `IŞIK` and `Işık`, are different members. There's

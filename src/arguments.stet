@@ -14,6 +14,7 @@ pub type Command =
   | change(name: Member, amount: TypedAmount, Terms)  // replace a pledge and all of its conditions
   | withdraw(name: Member)                            // take a pledge back
   | status                                            // show who is in, and what the rest wait for
+  | gap(name: Member?)                                // show who could seal it, and with how much
 
 pub data Open {
   goal: TypedAmount,  // what the project costs

@@ -14,6 +14,35 @@ pub fn figure(pledges: Pledges, goal: Amount, name: Name) -> Amount? {
   least_amount(pledges, goal, Waits.of(pledges), name)
 }
 
+// A name and its figure.
+pub data Prospect { name: Name, figure: Amount }
+
+// The newcomer's figure, and the names that need less new money, in the order that `gap` shows.
+pub data Gap { newcomer: Amount, nearer: List<Prospect> }
+
+pub fn gap(pledges: Pledges, goal: Amount) -> Gap {
+  waits = Waits.of(pledges)
+  newcomer = least_amount(pledges, goal, waits, giver: none)
+    else panic("a newcomer could give the whole goal")
+
+  var nearer = List<Prospect>()
+  for name, list in waits.on_member {
+    // Unless someone waits for more from this name, its money does no more than a newcomer's.
+    present = pledged(pledges, name)
+    if not list.any(wait => wait.cents > present) or not can_be_pledged(pledges, name) { continue }
+
+    if least_amount(pledges, goal, waits, name) is some(amount)
+        and amount.units - present < newcomer.units {
+      nearer.push(Prospect { name, figure: amount })
+    }
+  }
+
+  nearer.sort_by(
+    prospect => (prospect.figure.units - pledged(pledges, prospect.name), prospect.name[..])
+  )
+  Gap { newcomer, nearer }
+}
+
 fn can_be_pledged(pledges: Pledges, name: Name) -> Bool {
   not names.is_old_spelling(name) and only_old_spelling(pledges, name) is none
 }
@@ -47,7 +76,7 @@ fn Waits.on(self, name: Name) -> [Wait] { @on_member.get(name) else [] }
 fn pledged(pledges: Pledges, name: Name) -> Int { pledges.get(name)?.amount.units else 0 }
 
 // Returns those who wait for someone other than `giver` to give more than they've pledged.
-fn Waits.beyond_help(self, pledges: Pledges, giver: Name) -> List<Name> {
+fn Waits.beyond_help(self, pledges: Pledges, giver: Name?) -> List<Name> {
   var members = List<Name>()
   for other, list in @on_member {
     if other == giver { continue }
@@ -69,11 +98,17 @@ fn still_in(waits: [Wait], group: Group) -> [Wait] {
   waits[..size]
 }
 
-fn least_amount(pledges: Pledges, goal: Amount, waits: Waits, giver: Name) -> Amount? {
+// The giver is none for a newcomer.
+fn least_amount(pledges: Pledges, goal: Amount, waits: Waits, giver: Name?) -> Amount? {
   var group = Set.of(pledges.keys())
-  var from_others: Total = search.total_of(pledges, group) - pledged(pledges, giver)
+  var from_others: Total = search.total_of(pledges, group)
+  var on_giver: [Wait] = [], on_total = waits.on_total[..]
+  if giver is some(name) {
+    from_others -= pledged(pledges, name)
+    on_giver = waits.on(name)
+  }
+
   var leaving = waits.beyond_help(pledges, giver)
-  var on_giver = waits.on(giver), on_total = waits.on_total[..]
   var best: Amount? = none
   loop {
     while leaving.pop() is some(member) {

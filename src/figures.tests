@@ -117,3 +117,19 @@ test "pledging a figure seals the project, and a cent less doesn't" (seed: u64) 
     }
   }
 }
+
+test "the gap has every name that needs less new money than a newcomer, in order" (seed: u64) {
+  ledger = drawn_drive(seed)
+  found = gap(ledger.pledges, ledger.goal)
+  expect found.newcomer == figure(ledger.pledges, ledger.goal, "stranger")
+
+  var nearer = List<(Int, Name, Amount)>()
+  for name in List.filled_by(34, number => numbered(number)) {
+    amount = figure(ledger.pledges, ledger.goal, name) else continue
+    new_money = amount.units - (ledger.pledges.get(name)?.amount.units else 0)
+    if new_money < found.newcomer.units { nearer.push((new_money, name, amount)) }
+  }
+
+  expect found.nearer
+    == nearer.sorted().map(((_, name, amount)) => Prospect { name, figure: amount })
+}

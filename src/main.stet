@@ -132,6 +132,14 @@ fn show(outcome: Outcome) -> u8 {
   check_notices(outcome)
 }
 
+// The locks are released by now, so nobody waits while the figures are worked out.
+fn show_gap(outcome: Outcome, name: Name?) -> u8 {
+  claim result == if outcome.notice_failure is none { 0 } else { 4 }
+
+  Console.print(report.gap(outcome.ledger, name).join("\n"))
+  check_notices(outcome)
+}
+
 // The exit code that README.md promises.
 spec fn promised_code(outcome: Outcome) -> Int {
   if outcome.refusal is not none { return 1 }
@@ -185,6 +193,7 @@ fn run(path: Path, command: Command) -> u8 {
       ask(path, member.name, :change(terms.pledge(typed.amount, account)))
     :withdraw(member) => ask(path, member.name, :withdraw(account), member.old_spelling)
     :status => show(shared_folder.look(path))
+    :gap(member) => show_gap(shared_folder.look(path), member?.name)
   }
 }
 
@@ -219,7 +228,7 @@ fn main() -> u8 {
 
   // A pledge, change or withdrawal is reported as done only if it was made, and wasn't refused.
   claim every cli.read<Options>(_, _, _, _, _) returned options {
-    options.command is :open(_, _) | :status
+    options.command is :open(_, _) | :status | :gap(_)
       or (result == 0 or result == 4)
         == any shared_folder.ask(_, _, _, _) returned answer { answer.outcome.refusal is none }
   }

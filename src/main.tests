@@ -28,7 +28,10 @@ fn expect_refusal(command: Str, message: Str) {
 
 test "a folder holds one project" with scenarios {
   with_folder(() => {
-    expect_refusal("status", "there's no project in this folder. Start one with `open`")
+    expect_refusal(
+      each("status", "gap"),
+      "there's no project in this folder. Start one with `open`",
+    )
     expect read_file("well/ledger.lock") is none
 
     opened = "Well: open, with 0.00 of 1,000.00 supported\n"
@@ -52,7 +55,7 @@ test "a bad title or goal is a usage error" with scenarios {
 test "a damaged ledger is reported, and left as it is" with scenarios {
   with_folder(() => {
     write_file("well/ledger.json", `{"title":"We`)
-    outcome = run_command("well {each("status", "open Well --goal 5")}")
+    outcome = run_command("well {each("status", "gap", "open Well --goal 5")}")
     expect outcome.exit_code == 3 and outcome.stderr.contains("the ledger is damaged")
     expect read_file("well/ledger.json") == `{"title":"We`
   })
@@ -314,7 +317,9 @@ test "any later command restores a notice that was lost or altered" with scenari
     remove_file("well/notice-ama.txt")
     remove_file("well/notice-esi.txt")
     write_file("well/notice-esi.txt", "You owe nothing.\n")
-    _ = run_command("well {each("status", "withdraw ama", "open Well --goal 1000")}")
+    _ = run_command(
+      "well {each("status", "gap", "gap ama", "withdraw ama", "open Well --goal 1000")}"
+    )
     expect_notices()
   })
 }
@@ -326,6 +331,12 @@ test "a notice that can't be written undoes neither the seal nor the other notic
     expect outcome.exit_code == 4 and outcome.stdout.starts_with("Well: sealed")
     expect outcome.stderr.contains("notice-ama.txt")
     expect notice("kofi") is not none
+
+    expect run_command("well gap") == CommandResult {
+      exit_code: 4,
+      stdout: "Well: sealed, with 1,000.50 of 1,000.00 binding\n",
+      stderr: outcome.stderr,
+    }
 
     refused = run_command("well withdraw ama")
     expect refused.exit_code == 1
@@ -348,6 +359,12 @@ test "any run of commands prints and writes just what the model says" (goal: Tar
       } else {
         expect iwill(wording.typed(step)) == wording.report(project, [name])
       }
+
+      heading = wording.report(project, [])
+      asked = sim.one_of(Person.all)
+      expect iwill("gap") == heading + wording.gap_lines(project)
+      expect iwill("gap {wording.spelled(asked)}")
+        == heading + wording.figure_line(project, asked.member())
 
       // What was reported lasts, and a notice keeps the date of the seal.
       power_loss()
@@ -640,4 +657,88 @@ test "opening a project again succeeds while another command seals it" with scen
   (open, seal) = ("well open Well --goal 1000", Racer.seal.arguments)
   (first, second) = each((open, seal), (seal, open))
   with_pledges(() => check_concurrent(first, second, reads: ["well status"]))
+}
+
+// Ama waits for a little more from Kofi, and Yaw for anything from Abena.
+fn with_well(scene: fn()) {
+  with_folder(() => {
+    _ = iwill("open Well --goal 1000")
+    _ = iwill("pledge Ama 400 --if Kofi=300")
+    _ = iwill("pledge Esi 200 --unconditional")
+    _ = iwill("pledge Yaw 150 --if Abena")
+    _ = iwill("pledge Efua 100 --if-total 1000")
+    expect iwill("pledge Kofi 250 --if Ama") == """
+      Well: open, with 200.00 of 1,000.00 supported
+        kofi: 250.00 if ama gives: set aside until ama gives
+
+      """
+    scene()
+  })
+}
+
+// Nobody is supported, and Ama waits for a total that's above the goal.
+fn with_road(scene: fn()) {
+  with_folder(() => {
+    _ = iwill("open Road --goal 1000")
+    _ = iwill("pledge Ama 900 --if-total 1200")
+    _ = iwill("pledge Kwame 120.50 --if Zainab")
+    _ = iwill("pledge Yaw 120.50 --if Abena=100")
+    _ = iwill("pledge Esi 50 --if Kojo=300")
+    scene()
+  })
+}
+
+test "gap lists those who need less new money than a newcomer, and changes nothing" with scenarios {
+  with_well(() => {
+    saved = read_file("well/ledger.json")
+    expect iwill("gap") == """
+      Well: open, with 200.00 of 1,000.00 supported
+      A newcomer can seal it with 700.00
+        kofi can seal it with 300.00 (50.00 more)
+        abena can seal it with 550.00
+
+      """
+    expect read_file("well/ledger.json") == saved
+  })
+}
+
+test "gap puts ties in order of name, and leaves out a tie with a newcomer" with scenarios {
+  with_road(() => {
+    expect iwill("gap") == """
+      Road: open, with 0.00 of 1,000.00 supported
+      A newcomer can seal it with 300.00
+        abena can seal it with 179.50
+        zainab can seal it with 179.50
+
+      """
+  })
+}
+
+test "gap with a name shows just that figure, however large" with scenarios {
+  (name, line) = each(
+    ("Yaw", "yaw can't seal it alone"),
+    ("Ama", "ama can't seal it alone"),
+    ("Esi", "esi can seal it with 900.00 (700.00 more)"),
+    ("N’Golo", "n'golo can seal it with 700.00"),
+  )
+  with_well(() => {
+    expect iwill("gap {name}") == "Well: open, with 200.00 of 1,000.00 supported\n  {line}\n"
+  })
+}
+
+test "gap shows no figure for a name whose pledge is under an old spelling" with scenarios {
+  with_only_old_spelling("n’golo", () => {
+    _ = iwill("pledge ama 400 --if N’Golo")
+    heading = "Well: open, with 500.00 of 1,000.00 supported\n"
+    expect iwill("gap") == heading + "A newcomer can seal it with 500.00\n"
+    expect iwill("gap N’Golo") == heading + "  n'golo can't seal it alone\n"
+  })
+}
+
+test "gap doesn't list an old spelling that's only in a condition" with scenarios {
+  with_old_ledger("n’golo", () => {
+    _ = iwill("withdraw N’Golo")
+    expect iwill("gap")
+      == "Well: open, with 400.00 of 1,000.00 supported\nA newcomer can seal it with 600.00\n"
+  })
 }

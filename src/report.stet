@@ -1,7 +1,8 @@
 // What the program tells people about a project.
 import time
+import ./figures
 import ./ledger { Ledger, Seal }
-import ./money { Total }
+import ./money { Amount, Total }
 import ./names { Name }
 import ./pledges { Condition, Group, Pledge }
 import ./search
@@ -51,6 +52,28 @@ pub fn receipt(ledger: Ledger, name: Name) -> List<Text> {
   claim reports_on(result, ledger, [name])
 
   summary(ledger, [name])
+}
+
+// A line for the project. While it's open, this name's figure follows, or with no name, the figures
+// of a newcomer and of everyone who needs less.
+pub fn gap(ledger: Ledger, asked: Name?) -> List<Text> {
+  heading = summary(ledger, [])
+  if ledger.seal is not none { return heading }
+  if asked is some(name) {
+    return heading + [figure_line(ledger, name, figures.figure(ledger.pledges, ledger.goal, name))]
+  }
+
+  found = figures.gap(ledger.pledges, ledger.goal)
+  heading
+    + ["A newcomer can seal it with {money.show(found.newcomer)}"]
+    + found.nearer.map(prospect => figure_line(ledger, prospect.name, prospect.figure))
+}
+
+fn figure_line(ledger: Ledger, name: Name, figure: Amount?) -> Text {
+  amount = figure else return "  {name} can't seal it alone"
+  line = "  {name} can seal it with {money.show(amount)}"
+  pledge = ledger.pledges.get(name) else return line
+  "{line} ({money.show(amount - pledge.amount)} more)"
 }
 
 pub data Notice { name: Name, text: Text }

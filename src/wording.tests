@@ -1,6 +1,6 @@
 // What is typed for each of the model's steps, and what the program should then say. It's written
-// apart from report.stet, and calls none of the program's logic. The model's amounts are small and
-// whole, so they have no commas or cents.
+// apart from report.stet, and calls none of the program's logic. The model's amounts are small,
+// so they have no commas.
 import shlex
 import sim
 import ./model { Person, Project, Step }
@@ -8,7 +8,7 @@ import ./names { Name }
 import ./pledges { Condition, Group }
 
 // Draws one of the ways to type this member's name, so it differs from one mention to the next.
-fn spelled(person: Person) -> Text {
+pub fn spelled(person: Person) -> Text {
   keys = person.shown.char_list().map(char => match char {
     '\'' => sim.one_of<Text>(["'", "‘", "’", "ʼ"])
     ' ' => sim.one_of<Text>([" ", "  "])
@@ -49,7 +49,7 @@ pub fn typable(drawn: Step) -> Step {
   step
 }
 
-fn amount(cents: Int) -> Text { "{cents / 100}.00" }
+fn amount(cents: Int) -> Text { "{cents / 100}.{(cents % 100).zero_pad(2)}" }
 
 fn conditions(wanted: [Condition]) -> Text {
   wanted
@@ -93,6 +93,31 @@ pub fn report(project: Project, members: [Name]) -> Text {
   }
 
   text
+}
+
+// What `gap NAME` says after its first line.
+pub fn figure_line(project: Project, name: Name) -> Text {
+  if project.sealed is not none { return "" }
+  figure =
+    model.figure(project.pledges, project.goal, name) else return "  {name} can't seal it alone\n"
+  more =
+    project.pledges.get(name).map(pledge => " ({amount(figure.units - pledge.amount.units)} more)")
+  "  {name} can seal it with {amount(figure.units)}{more else ""}\n"
+}
+
+// What `gap` says after its first line. It tries everyone, whether or not a condition names them.
+pub fn gap_lines(project: Project) -> Text {
+  if project.sealed is not none { return "" }
+  newcomer = model.figure(project.pledges, project.goal, "stranger") else panic("it always has one")
+  var nearer = List<(Int, Name)>()
+  for name in Person.all.map(person => person.member()) {
+    figure = model.figure(project.pledges, project.goal, name) else continue
+    new_money = figure.units - (project.pledges.get(name)?.amount.units else 0)
+    if new_money < newcomer.units { nearer.push((new_money, name)) }
+  }
+
+  "A newcomer can seal it with {amount(newcomer.units)}\n"
+    + nearer.sorted().map(((_, name)) => figure_line(project, name)).join("")
 }
 
 // This is none if the member shouldn't have a notice.
