@@ -28,6 +28,10 @@ A name's *figure* is the least amount at which its pledge would seal the project
 every other pledge as they are. `gap` shows the figure of a newcomer, who is in no pledge or condition, and
 then every name that needs less new money than that. `gap Kofi` shows just Kofi's, if he has one.
 
+Figures go stale as people change their minds. `iwill well fill Kofi --up-to 500` makes or raises Kofi's
+pledge to his figure at that moment, and seals the project in the same step. A new pledge is unconditional.
+If it would take more than 500 in all, nothing changes. A `fill` that was interrupted can be run again.
+
 Names ignore case and spacing, and ‘, ’ and ʼ are the plain apostrophe, so `N’Golo` is `n'golo`. Other
 names that only look alike, such as `N´Golo`, or Turkish `IŞIK` and `Işık`, are different members. There's
 no fixed list of members, so one person could pledge under both.

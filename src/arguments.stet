@@ -15,9 +15,14 @@ pub type Command =
   | withdraw(name: Member)                            // take a pledge back
   | status                                            // show who is in, and what the rest wait for
   | gap(name: Member?)                                // show who could seal it, and with how much
+  | fill(name: Member, Fill)                          // give whatever it takes to seal it now
 
 pub data Open {
   goal: TypedAmount,  // what the project costs
+}
+
+pub data Fill {
+  limit: TypedAmount,  // the most that you'll owe in all
 }
 
 // A pledge can become binding at once, so one with no conditions has to say that it means it.
@@ -32,6 +37,7 @@ pub data Terms {
 pub Options is cli.Cli { folder as "FOLDER", command as "COMMAND" }
 pub Command is cli.Cli
 Open is cli.Cli { goal as "--goal AMOUNT" }
+Fill is cli.Cli { limit as "--up-to AMOUNT" }
 Terms is cli.Cli { givers as "--if NAME[=AMOUNT]", total as "--if-total AMOUNT" }
 
 // Only `withdraw` looks at the old spelling.

@@ -33,6 +33,7 @@ table Place    | words: Str {
   change_giver | "change ama 1 --if=kofi=#"
   pledge_total | "pledge ama 1 --if-total=#"
   change_total | "change ama 1 --if-total=#"
+  limit        | "fill ama --up-to=#"
 }
 
 // This is none if the command line is refused.
@@ -40,6 +41,7 @@ fn Place.amount_read(self, typed: Str) -> Text? {
   line = @words.replace("#", typed)
   command = cli.parse<Command>("iwill", line.words().list()) catch _ { return none }
   if command is :open(_, open) { return "{open.goal}" }
+  if command is :fill(_, fill) { return "{fill.limit}" }
   :pledge(_, amount, terms) | :change(_, amount, terms) = command else panic("it has an amount")
   if terms.total is some(least) { return "{least}" }
   if terms.givers is [giver] { return "{try giver.at_least}" }

@@ -1,6 +1,7 @@
 // A project and its pledges. Every change searches for a group, and seals it if it funds the
 // project.
 import json { Json }
+import ./figures
 import ./money { Amount }
 import ./names { Name }
 import ./pledges { Group, Pledge, Pledges, only_old_spelling }
@@ -40,12 +41,16 @@ fn is_fair(group: Group, pledges: Pledges, goal: Amount) -> Bool {
 pub Ledger is Json { is_saved = true }
 
 // What a member asks for.
-pub type Request = add(Pledge) | change(Pledge) | withdraw(account: Int)
+pub type Request =
+  | add(Pledge)
+  | change(Pledge)
+  | withdraw(account: Int)
+  | fill(limit: Amount, account: Int)
 
 pub spec fn Request.account(self) -> Int {
   match self {
     :add(pledge) | :change(pledge) => pledge.account
-    :withdraw(account) => account
+    :withdraw(account) | :fill(_, account) => account
   }
 }
 
@@ -55,6 +60,8 @@ pub type Refusal =
   | no_pledge
   | other_account
   | depends_on_self
+  | no_figure
+  | over_limit(figure: Amount)
   | sealed
   | closed
 
@@ -66,6 +73,9 @@ pub fn Refusal.message(self) -> Text {
     :no_pledge => "has no pledge"
     :other_account => "has a pledge from another account, and only that one can alter it"
     :depends_on_self => "can't be named in their own conditions"
+    :no_figure => "can't seal it alone"
+    :over_limit(figure) =>
+      "can seal it with {money.show(figure)}, which is more than --up-to allows"
     :sealed => "is too late: the pledge is sealed, and binding"
     :closed => "is too late: the project was funded and sealed without this pledge"
   }
@@ -93,6 +103,8 @@ pub fn Ledger.apply(edit self, name: Name, request: Request, now: Moment) {
       } else {
         not @pledges.has(name)
       }
+      :fill(limit, account) =>
+        @pledges.get(name) is some(pledge) and pledge.amount <= limit and pledge.account == account
     }
   }
 
@@ -127,6 +139,10 @@ pub fn Ledger.apply(edit self, name: Name, request: Request, now: Moment) {
       :add(pledge) => succeeds == ((is_free or current == pledge) and not depends_on(pledge, name))
       :change(pledge) => succeeds == (is_mine and not depends_on(pledge, name))
       :withdraw(_) => succeeds == is_mine
+      :fill(limit, _) => succeeds
+        == ((is_free or is_mine)
+          and figures.figure(old @pledges, @goal, name) is some(figure)
+          and figure <= limit)
     }
   }
 
@@ -145,6 +161,12 @@ pub fn Ledger.apply(edit self, name: Name, request: Request, now: Moment) {
   match request {
     :add(pledge) | :change(pledge) => @pledges[name] = pledge
     :withdraw(_) => _ = @pledges.swap_remove(name)
+    :fill(limit, account) => {
+      figure = figures.figure(@pledges, @goal, name) else fail Refusal.no_figure
+      if figure > limit { fail Refusal.over_limit(figure) }
+      conditions = @pledges.get(name)?.conditions else []
+      @pledges[name] = Pledge { amount: figure, conditions, account }
+    }
   }
 
   group = search.largest_group(@pledges)
@@ -156,6 +178,7 @@ fn Ledger.refusal(self, name: Name, request: Request) -> Refusal? {
   match request {
     :add(pledge) => @refusal_to_set(name, pledge, is_new: true)
     :change(pledge) => @refusal_to_set(name, pledge, is_new: false)
+    :fill(limit, account) => @refusal_to_fill(name, limit, account)
     :withdraw(account) => {
       current = @pledges.get(name) else return :no_pledge
       if @binds(name) {
@@ -180,4 +203,20 @@ fn Ledger.refusal_to_set(self, name: Name, pledge: Pledge, is_new: Bool) -> Refu
   current = @pledges.get(name) else return if is_new { none } else { :no_pledge }
   if current.account != pledge.account { return :other_account }
   if is_new and current != pledge { :already_pledged } else { none }
+}
+
+// The reasons that don't depend on the name's figure.
+fn Ledger.refusal_to_fill(self, name: Name, limit: Amount, account: Int) -> Refusal? {
+  if @seal is not none {
+    if not @binds(name) { return :closed }
+    pledge = @pledges[name]
+    return if pledge.account == account and pledge.amount <= limit { none } else { :sealed }
+  }
+
+  if only_old_spelling(@pledges, name) is some(saved) { return :old_spelling(saved) }
+  if @pledges.get(name) is some(current) and current.account != account {
+    :other_account
+  } else {
+    none
+  }
 }

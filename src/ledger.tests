@@ -62,6 +62,23 @@ test "after the seal, nothing changes" {
   expect ledger == funded()
 }
 
+test "fill raises only a pledge of the same account, and a new one is that account's" {
+  var ledger = Ledger.new("Well", 100)
+  ledger.ask("ama", :add(offer(60)))
+  expect ledger.ask("ama", :fill(100, 7)) fails :other_account
+  ledger.ask("kofi", :fill(100, 7))
+  expect ledger.binds("kofi") and ledger.pledges["kofi"] == Pledge { ..offer(40), account: 7 }
+}
+
+test "after the seal, fill succeeds only for this account's pledge, sealed within the limit" {
+  var ledger = funded()
+  ledger.ask("ama", :fill(each<Amount>(60, 60.01), 0))
+  expect ledger.ask("ama", :fill(59.99, 0)) fails :sealed
+  expect ledger.ask("ama", :fill(60, 7)) fails :sealed
+  expect ledger.ask(each<Name>("esi", "yaw"), :fill(500, 0)) fails :closed
+  expect ledger == funded()
+}
+
 test "any run of requests, from any accounts, goes as the model says" (
   goal: Target,
   actions: List<Action>,

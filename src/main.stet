@@ -84,6 +84,8 @@ spec fn asks_for(command: Command, name: Name, request: Request, old_spelling: N
         and pledge.amount == typed.amount
         and terms.are(pledge.conditions)
     (:withdraw(member), :withdraw(_)) => member.name == name and member.old_spelling == old_spelling
+    (:fill(member, fill), :fill(limit, _)) =>
+      member.name == name and old_spelling is none and limit == fill.limit.amount
     else => false
   }
 }
@@ -194,6 +196,7 @@ fn run(path: Path, command: Command) -> u8 {
     :withdraw(member) => ask(path, member.name, :withdraw(account), member.old_spelling)
     :status => show(shared_folder.look(path))
     :gap(member) => show_gap(shared_folder.look(path), member?.name)
+    :fill(member, fill) => ask(path, member.name, :fill(fill.limit.amount, account))
   }
 }
 
@@ -226,7 +229,7 @@ fn main() -> u8 {
       and (any cli.read<Options>(_, _, _, _, _) failed e { e.reason is :help })
       and any Env.args() returned words { words.size <= 3 })
 
-  // A pledge, change or withdrawal is reported as done only if it was made, and wasn't refused.
+  // A member's request is reported as done only if it was made, and wasn't refused.
   claim every cli.read<Options>(_, _, _, _, _) returned options {
     options.command is :open(_, _) | :status | :gap(_)
       or (result == 0 or result == 4)

@@ -156,6 +156,10 @@ test "a bad pledge is a usage error, and changes nothing" with scenarios {
       "change ama 5 --if kofi=-1",
       "change ama 5 --if-total 0",
       "pledge ../ama 5 --unconditional",
+      "fill kofi",
+      "fill kofi 500",
+      "fill kofi --up-to 0",
+      "fill kofi --up-to 500 --if ama",
     )
     expect run_command("well {arguments}").exit_code == 2
     expect read_file("well/ledger.json") == saved
@@ -193,6 +197,7 @@ test "an option that's given twice is refused, and isn't overridden" with scenar
     (arguments, option) = each(
       ("pledge kofi 350 --if-total 5000 --if-total 1000", "--if-total"),
       ("change esi 1000 --if-total 5000 --if-total 1000", "--if-total"),
+      ("fill kofi --up-to 5 --up-to 1000", "--up-to"),
       ("open Well --goal 5000 --goal 1000", "--goal"),
     )
     expect run_command("well {arguments}")
@@ -229,7 +234,12 @@ test "a withdrawal that only prints help isn't reported as done" with scenarios 
 test "help that comes with a command, wherever it is, does nothing and says so" with scenarios {
   with_pledges(() => {
     saved = read_file("well/ledger.json")
-    command = each("withdraw ama", "change esi 1 --unconditional", "open Well --goal=1000")
+    command = each(
+      "withdraw ama",
+      "fill kofi --up-to=500",
+      "change esi 1 --unconditional",
+      "open Well --goal=1000",
+    )
     var words = "well {command}".words().map(word => "{word}")
     words.insert(each(0..=words.size), each("-h", "--help"))
     outcome = run_command(words.join(" "))
@@ -566,6 +576,7 @@ test "a member who repeats a pledge that has an old spelling isn't bound twice" 
   with_only_old_spelling(curly, () => {
     saved = read_file("well/ledger.json")
     expect_refusal("pledge {typed} 500 --unconditional", withdraw_first("n'golo", curly))
+    expect_refusal("fill {typed} --up-to 1000", withdraw_first("n'golo", curly))
     expect_refusal("change {typed} 500 --unconditional", "n'golo has no pledge")
     expect read_file("well/ledger.json") == saved
 
@@ -740,5 +751,78 @@ test "gap doesn't list an old spelling that's only in a condition" with scenario
     _ = iwill("withdraw N’Golo")
     expect iwill("gap")
       == "Well: open, with 400.00 of 1,000.00 supported\nA newcomer can seal it with 600.00\n"
+  })
+}
+
+test "fill raises a pledge to its figure, keeps its conditions and can be run again"
+    with scenarios {
+  with_well(() => {
+    before = read_file("well/ledger.json")
+    expect_refusal(
+      "fill Kofi --up-to 299.99",
+      "kofi can seal it with 300.00, which is more than --up-to allows",
+    )
+    expect_refusal("fill Yaw --up-to 5000", "yaw can't seal it alone")
+    expect read_file("well/ledger.json") == before
+
+    fill = "fill Kofi --up-to {each(300, 500)}"
+    heading = "Well: sealed, with 1,000.00 of 1,000.00 binding\n"
+    receipt = heading + "  kofi: 300.00 if ama gives: sealed\n"
+    expect iwill(fill) == receipt
+    expect notice("kofi") is some(text) and text.ends_with("You owe 300.00.\n")
+
+    saved = read_file("well/ledger.json")
+    expect iwill(fill) == receipt
+    expect_refusal(
+      "fill Kofi --up-to 299.99",
+      "kofi is too late: the pledge is sealed, and binding",
+    )
+    expect iwill("gap") == heading and iwill("gap Yaw") == heading
+    expect read_file("well/ledger.json") == saved
+  })
+}
+
+test "fill makes an unconditional pledge for a name that has none" with scenarios {
+  with_road(() => {
+    expect iwill("fill Kojo --up-to 300")
+      == "Road: sealed, with 1,250.00 of 1,000.00 binding\n  kojo: 300.00: sealed\n"
+  })
+}
+
+const filling = "well fill kofi --up-to 600"
+
+// Kofi's figure is 349.50. These lower it, raise it, put it over his limit, or seal without him.
+table Rival  | arguments: Str {
+  more       | "well change esi 290 --unconditional"
+  less       | "well change esi 1 --unconditional"
+  withdraw   | "well withdraw ama"
+  other_fill | "well fill abena --up-to 5"
+  same_fill  | "well fill kofi --up-to 600"
+  own_pledge | "well pledge kofi 5 --if abena"
+  gap        | "well gap"
+}
+
+test "fill and another command at once act as if one ran after the other" with scenarios {
+  rival = each(Rival.all)
+  with_pledges(() => check_concurrent(filling, rival.arguments, reads: ["well status"]))
+}
+
+test "whatever fails, fill's pledge and its seal happen together or not at all" with scenarios {
+  with_pledges(() => check_all_or_nothing(filling, reads: ["well status"]))
+}
+
+test "whatever fails in a race, fill binds a member within the limit or not at all" with scenarios {
+  with_pledges(() => {
+    racers = [filling, Rival.less.arguments, Rival.withdraw.arguments]
+    outcomes = simulate(() => tasks.map(racers, racer => run_command(racer)))
+    power_loss()
+    line = iwill("status")
+      .lines()
+      .first_where(shown => shown.starts_with("  kofi:"))
+      .map(shown => "{shown}")
+    expect line is none or line == "  kofi: 349.50: sealed" or line == "  kofi: 599.00: sealed"
+    if outcomes[0].exit_code is 0 | 4 { expect line is not none }
+    if outcomes[0].exit_code == 1 { expect line is none }
+    if line is not none { expect run_command(filling).exit_code == 0 }
   })
 }

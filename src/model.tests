@@ -24,7 +24,7 @@ pub type WishCount = Int where 0 <= it <= 4
 
 pub fn Offer.wishes(self) -> [Wish] { @pool[..@wish_count] }
 
-pub type Step = add(Offer) | change(Offer) | withdraw(Person)
+pub type Step = add(Offer) | change(Offer) | withdraw(Person) | fill(Person, limit: Small)
 pub data Action { step: Step, actor: Actor }
 pub type Actor = Int where 0 <= it <= 3
 
@@ -44,7 +44,7 @@ pub fn Offer.pledge(self, account: Int = 0) -> Pledge {
 pub fn Step.person(self) -> Person {
   match self {
     :add(offer) | :change(offer) => offer.person
-    :withdraw(person) => person
+    :withdraw(person) | :fill(person, _) => person
   }
 }
 
@@ -53,6 +53,7 @@ pub fn Step.request(self, account: Int) -> Request {
     :add(offer) => :add(offer.pledge(account))
     :change(offer) => :change(offer.pledge(account))
     :withdraw(_) => :withdraw(account)
+    :fill(_, limit) => :fill(whole(limit), account)
   }
 }
 
@@ -115,6 +116,11 @@ pub fn Project.take_step(edit self, step: Step, account: Int) -> Refusal? {
   match step {
     :add(offer) | :change(offer) => @pledges[name] = offer.pledge(account)
     :withdraw(_) => @pledges.retain((member, _) => member != name)
+    :fill(_, limit) => {
+      amount = figure(@pledges, @goal, name) else return :no_figure
+      if amount > whole(limit) { return :over_limit(amount) }
+      @pledges[name] = offered(@pledges, name, amount, account)
+    }
   }
 
   best = best_group(@pledges)
@@ -127,6 +133,15 @@ fn Project.refusal(self, step: Step, account: Int) -> Refusal? {
   current = @pledges.get(name)
   is_bound = @sealed is some(group) and group.has(name)
   is_foreign = current is some(pledge) and pledge.account != account
+  if step is :fill(_, limit) {
+    if is_bound {
+      return if is_foreign or @pledges[name].amount > whole(limit) { :sealed } else { none }
+    }
+
+    if @sealed is not none { return :closed }
+    return if is_foreign { :other_account } else { none }
+  }
+
   if step is :add(offer) | :change(offer) {
     is_repeat = current == offer.pledge(account)
     if is_bound {

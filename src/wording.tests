@@ -23,6 +23,7 @@ pub fn typed(step: Step) -> Text {
     :add(offer) => ("pledge", offer)
     :change(offer) => ("change", offer)
     :withdraw(person) => return "withdraw {spelled(person)}"
+    :fill(person, limit) => return "fill {spelled(person)} --up-to {limit}"
   }
 
   options = offer.wishes().map(wish => match wish {

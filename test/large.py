@@ -20,11 +20,15 @@ def project(folder, goal, size, conditions):
     Path(folder, "ledger.json").write_text(json.dumps(ledger))
 
 
-def run(command, expected):
+def run(command, expected, code=0):
     start = time.monotonic()
-    output = subprocess.check_output([PROGRAM, *command.split()], text=True, timeout=60)
+    done = subprocess.run([PROGRAM, *command.split()], capture_output=True, text=True, timeout=60)
     print(f"{time.monotonic() - start:.2f} s: {command}")
-    assert output.startswith(f"Well: {expected} of"), output[:200]
+    assert done.returncode == code, done.stderr
+    if code == 0:
+        assert done.stdout.startswith(f"Well: {expected} of"), done.stdout[:200]
+    else:
+        assert done.stderr.startswith(f"iwill: {expected}"), done.stderr
 
 
 def ring(size):
@@ -35,11 +39,15 @@ project("ring", 10**9, SEARCHED, ring(SEARCHED))
 run("ring status", f"open, with {SEARCHED:,}.00")
 run("ring withdraw m500", "open, with 0.00")
 run("ring pledge m500 1 --if m501", f"open, with {SEARCHED:,}.00")
+run("ring gap", f"open, with {SEARCHED:,}.00")
+run("ring gap m7", f"open, with {SEARCHED:,}.00")
+run("ring fill m7 --up-to 5", f"m7 can seal it with {10**9 - SEARCHED + 1:,}.00", code=1)
 
 # Each pledge that's set aside takes the total below the next one's target.
 project("stairs", 10**9, SEARCHED, lambda i: [{"total": i + 1}])
 run("stairs status", f"open, with {SEARCHED:,}.00")
 run("stairs change m0 0.99 --unconditional", "open, with 0.99")
+run("stairs gap", "open, with 0.99")
 
 project("funded", NOTIFIED + 1, NOTIFIED, ring(NOTIFIED))
 run("funded pledge last 1 --if m0", f"sealed, with {NOTIFIED + 1:,}.00")

@@ -70,3 +70,36 @@ def race(folder):
 
 seals = sum(race(f"race{number}") for number in range(40))
 print(f"{seals} of 40 races ended in a seal")
+
+
+def race_to_fill(folder):
+    """Half of the members each pledge 5, while the others try to close the gap with 45 at most."""
+    def act(name):
+        if name in fillers:
+            time.sleep(random.uniform(0, 0.05))
+            kill_after = random.uniform(0, 0.02) if random.random() < 0.15 else None
+            return run(folder, "fill", name, "--up-to", "45", kill_after=kill_after)
+        return run(folder, "pledge", name, "5", "--unconditional")
+
+    fillers = MEMBERS[::2]
+    os.mkdir(folder)
+    assert run(folder, "open", "Well", "--goal", str(GOAL)) == 0
+    with ThreadPoolExecutor(len(MEMBERS)) as pool:
+        told = dict(zip(MEMBERS, pool.map(act, MEMBERS)))
+
+    headline, *lines = subprocess.check_output([PROGRAM, folder, "status"], text=True).splitlines()
+    amounts = {line.split(":")[0].strip(): float(line.split(":")[1]) for line in lines}
+    filled = [name for name in fillers if name in amounts]
+    story = (told, headline, lines)
+    assert all(code == KILLED or (code == 0) == (name in amounts) for name, code in told.items()), story
+    if not filled:
+        assert "open" in headline, story
+        return False
+
+    assert len(filled) == 1 and amounts[filled[0]] <= 45, story
+    assert headline == f"Well: sealed, with {GOAL}.00 of {GOAL}.00 binding", story
+    return True
+
+
+fills = sum(race_to_fill(f"fill{number}") for number in range(20))
+print(f"{fills} of 20 races ended in a fill")
