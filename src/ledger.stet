@@ -6,7 +6,8 @@ import ./money { Amount }
 import ./names { Name }
 import ./pledges { Group, Pledge, Pledges, only_old_spelling }
 import ./search
-import ./support { depends_on, given, leaves_nobody_out, nobody_can_fund, supports_itself }
+import ./support { conditions_of, depends_on, given, leaves_nobody_out, nobody_can_fund }
+import ./support { supports_itself, would_seal }
 
 pub type Title = Text where is_title(it), "has to be one line of text"
 
@@ -146,6 +147,38 @@ pub fn Ledger.apply(edit self, name: Name, request: Request, now: Moment) {
     }
   }
 
+  // Figures are defined by `would_seal`. This says that it's what really happens to a pledge that's
+  // made, or changed only in its amount.
+  claim if succeeds
+      and (old @seal) is none
+      and @pledges.get(name) is some(pledge)
+      and pledge.conditions == conditions_of(old @pledges, name) {
+    @binds(name) == would_seal(old @pledges, @goal, name, pledge.amount.units)
+      and if nobody_can_fund(old @pledges, @goal) { @binds(name) == (@seal is not none) }
+  }
+
+  // `fill` binds me, on the conditions that I had, and for no more than it takes.
+  claim if succeeds and request is :fill(_, _) {
+    @binds(name)
+      and @pledges[name].conditions == conditions_of(old @pledges, name)
+      and if (old @seal) is none {
+        figures.is_figure_of(old @pledges, @goal, name, @pledges[name].amount)
+      }
+  }
+
+  // It tells the truth when it's refused, and it can be run again after the seal.
+  claim if fails Refusal.no_figure { figures.is_figure_of(old @pledges, @goal, name, none) }
+  claim if fails Refusal.over_limit(figure) {
+    figures.is_figure_of(old @pledges, @goal, name, figure)
+  }
+
+  claim if request is :fill(limit, account) and (old @seal) is some(seal) {
+    succeeds
+      == (seal.group.has(name)
+        and @pledges[name].amount <= limit
+        and @pledges[name].account == account)
+  }
+
   // After the seal, a pledge is only acknowledged if it's binding. A refusal that says whether it
   // is, is right.
   claim if (old @seal) is some(seal) and succeeds and request is not :withdraw(_) {
@@ -167,6 +200,19 @@ pub fn Ledger.apply(edit self, name: Name, request: Request, now: Moment) {
       conditions = @pledges.get(name)?.conditions else []
       @pledges[name] = Pledge { amount: figure, conditions, account }
     }
+  }
+
+  prove if @pledges.get(name) is some(pledge)
+      and pledge.conditions == conditions_of(old @pledges, name) {
+    would_seal(old @pledges, @goal, name, pledge.amount.units)
+        == (any group: Group { group.has(name) and support.funds(@pledges, @goal, group) })
+      and if nobody_can_fund(old @pledges, @goal) {
+        every group: Group {
+          if support.funds(@pledges, @goal, group) { group.has(name) }
+        }
+      }
+  } by {
+    support.pledging(old @pledges, @pledges, @goal, name, @pledges[name].amount.units)
   }
 
   group = search.largest_group(@pledges)

@@ -137,6 +137,12 @@ fn show(outcome: Outcome) -> u8 {
 // The locks are released by now, so nobody waits while the figures are worked out.
 fn show_gap(outcome: Outcome, name: Name?) -> u8 {
   claim result == if outcome.notice_failure is none { 0 } else { 4 }
+  claim Console.print called
+  claim before Console.print(text) {
+    any lines: List<Text> {
+      text == lines.join("\n") and report.reports_gap(lines, outcome.ledger, name)
+    }
+  }
 
   Console.print(report.gap(outcome.ledger, name).join("\n"))
   check_notices(outcome)
@@ -185,6 +191,13 @@ fn run(path: Path, command: Command) -> u8 {
   claim before show(outcome) {
     shared_folder.create returned outcome or shared_folder.look returned outcome
   }
+
+  // `gap` is about the name that was typed and the ledger that was read, and saves nothing.
+  claim before show_gap(outcome, name) {
+    shared_folder.look returned outcome and command is :gap(member) and name == member?.name
+  }
+
+  claim if command is :gap(_) { shared_folder.Turn.save never called }
 
   account = Process.user()
   match command {

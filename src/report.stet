@@ -2,7 +2,7 @@
 import time
 import ./figures
 import ./ledger { Ledger, Seal }
-import ./money { Amount, Total }
+import ./money { Amount, Money, Total }
 import ./names { Name }
 import ./pledges { Condition, Group, Pledge }
 import ./search
@@ -54,9 +54,44 @@ pub fn receipt(ledger: Ledger, name: Name) -> List<Text> {
   summary(ledger, [name])
 }
 
+// The line shows this figure, and the new money if the name has a pledge.
+spec fn shows_figure(line: Str, ledger: Ledger, name: Name, figure: Amount?) -> Bool {
+  amount = figure else return line == "  {name} can't seal it alone"
+  start = "  {name} can seal it with {money.show(amount)}"
+  pledge = ledger.pledges.get(name) else return line == start
+  any more: Money {
+    more.units == amount.units - pledge.amount.units
+      and line == start + " ({money.show(more)} more)"
+  }
+}
+
+pub spec fn reports_gap(lines: [Text], ledger: Ledger, asked: Name?) -> Bool {
+  lines.size >= 1
+    and says_if_sealed(lines[0], ledger)
+    and if ledger.seal is not none {
+      lines.size == 1
+    } else if asked is some(name) {
+      lines.size == 2 and any figure: Amount? {
+        figures.is_figure_of(ledger.pledges, ledger.goal, name, figure)
+          and shows_figure(lines[1], ledger, name, figure)
+      }
+    } else {
+      any found: figures.Gap {
+        found.is_right(ledger.pledges, ledger.goal)
+          and lines.size == 2 + found.nearer.size
+          and lines[1] == "A newcomer can seal it with {money.show(found.newcomer)}"
+          and every at, prospect in found.nearer {
+            shows_figure(lines[2 + at], ledger, prospect.name, prospect.figure)
+          }
+      }
+    }
+}
+
 // A line for the project. While it's open, this name's figure follows, or with no name, the figures
 // of a newcomer and of everyone who needs less.
 pub fn gap(ledger: Ledger, asked: Name?) -> List<Text> {
+  claim reports_gap(result, ledger, asked)
+
   heading = summary(ledger, [])
   if ledger.seal is not none { return heading }
   if asked is some(name) {
@@ -70,6 +105,8 @@ pub fn gap(ledger: Ledger, asked: Name?) -> List<Text> {
 }
 
 fn figure_line(ledger: Ledger, name: Name, figure: Amount?) -> Text {
+  claim shows_figure(result, ledger, name, figure)
+
   amount = figure else return "  {name} can't seal it alone"
   line = "  {name} can seal it with {money.show(amount)}"
   pledge = ledger.pledges.get(name) else return line

@@ -287,6 +287,12 @@ pub fn ask(path: Path, name: Name, request: Request, old_spelling: Name?) -> Ans
     }
   }
 
+  // A `fill` that isn't refused has sealed that pledge, within its limit.
+  claim if succeeds and result.outcome.refusal is none and request is :fill(limit, _) {
+    result.outcome.ledger.binds(result.name)
+      and result.outcome.ledger.pledges[result.name].amount <= limit
+  }
+
   turn = enter(path)
   found = turn.load()
   meant = if old_spelling is some(spelling) and found.pledges.has(spelling) {

@@ -1,0 +1,137 @@
+// The terms and lemmas that only the proof of figures.stet uses.
+part of figures
+
+spec fn beats(cents: Int, best: Amount?) -> Bool {
+  if best is some(amount) { cents < amount.units }
+}
+
+spec fn is_within(rival: Group, group: Group, leaving: [Name]) -> Bool {
+  every member in rival { group.has(member) and not leaving.has(member) }
+}
+
+spec fn is_in_order(waits: [Wait]) -> Bool {
+  every first in 0..waits.size, second in first..waits.size {
+    waits[first].cents <= waits[second].cents
+  }
+}
+
+// `kept` is the start of `all`, and the rest belong to people outside the group.
+spec fn covers(kept: [Wait], all: [Wait], group: Group) -> Bool {
+  kept.size <= all.size
+    and kept == all[..kept.size]
+    and every at in kept.size..all.size { not group.has(all[at].member) }
+}
+
+// The condition is on this name, or on the total if that's none, and asks for so many cents.
+spec fn asks(condition: Condition, subject: Name?, cents: Int) -> Bool {
+  match condition {
+    :gives(name, least) => name == subject and cents == (least?.units else 1)
+    :total(least) => subject is none and cents == least.units
+  }
+}
+
+spec fn is_wait_on(wait: Wait, subject: Name?, pledges: Pledges) -> Bool {
+  pledges.has(wait.member)
+    and any condition in pledges[wait.member].conditions { asks(condition, subject, wait.cents) }
+}
+
+spec fn Waits.on_giver(self, giver: Name?) -> [Wait] {
+  if giver is some(name) and @on_member.has(name) { @on_member[name] } else { [] }
+}
+
+spec fn Waits.has(self, member: Name, condition: Condition) -> Bool {
+  match condition {
+    :gives(other, least) => @about(other).has(Wait { member, cents: least?.units else 1 })
+    :total(least) => @about(none).has(Wait { member, cents: least.units })
+  }
+}
+
+spec fn Waits.about(self, subject: Name?) -> [Wait] {
+  if subject is none { @on_total } else { @on_giver(subject) }
+}
+
+spec fn Waits.come_from(self, pledges: Pledges) -> Bool {
+  every subject: Name?, wait: Wait {
+    if @about(subject).has(wait) { is_wait_on(wait, subject, pledges) }
+  }
+}
+
+spec fn Waits.are_those_of(self, pledges: Pledges) -> Bool {
+  is_in_order(@on_total)
+    and (every _, list in @on_member { is_in_order(list) })
+    and (every wait in @on_total { is_wait_on(wait, none, pledges) })
+    and (every other, list in @on_member {
+      every wait in list { is_wait_on(wait, other, pledges) }
+    })
+    and every member, pledge in pledges {
+      every condition in pledge.conditions { @has(member, condition) }
+    }
+}
+
+spec fn Waits.is_beyond_help(self, pledges: Pledges, giver: Name?, member: Name) -> Bool {
+  any other, list in @on_member {
+    other != giver and any wait in list {
+      wait.member == member and wait.cents > pledged_by(pledges, other)
+    }
+  }
+}
+
+// Apart from those who are leaving, nobody in the group waits for any member but the giver.
+spec fn Waits.have_their_givers(
+  self,
+  pledges: Pledges,
+  group: Group,
+  giver: Name?,
+  leaving: [Name],
+) -> Bool {
+  every other, list in @on_member {
+    every wait in list {
+      if other != giver and group.has(wait.member) and not leaving.has(wait.member) {
+        group.has(other) and wait.cents <= pledged_by(pledges, other)
+      }
+    }
+  }
+}
+
+spec fn are_met_by(waits: [Wait], group: Group, cents: Int) -> Bool {
+  every wait in waits {
+    if group.has(wait.member) { wait.cents <= cents }
+  }
+}
+
+proof fn Waits.stand_for_conditions(self, pledges: Pledges, giver: Name?) {
+  require @are_those_of(pledges)
+  claim every group: Group, cents: Int {
+    supports_itself_with(pledges, group, giver, cents)
+      == (@have_their_givers(pledges, group, giver, [])
+        and are_met_by(@on_giver(giver), group, cents)
+        and are_met_by(@on_total, group, given_with(pledges, group, giver, cents)))
+  }
+}
+
+spec fn Waits.want_more(self, pledges: Pledges, name: Name) -> Bool {
+  any wait in @on_giver(name) { wait.cents > pledged_by(pledges, name) }
+}
+
+proof fn Waits.no_better_than_newcomer(
+  self,
+  pledges: Pledges,
+  goal: Amount,
+  name: Name,
+  cents: Int,
+) {
+  require @are_those_of(pledges), not @want_more(pledges, name)
+  require nobody_can_fund(pledges, goal), would_seal(pledges, goal, name, cents)
+  claim cents > pledged_by(pledges, name)
+  claim would_seal(pledges, goal, none, cents - pledged_by(pledges, name))
+
+  spec more = cents - pledged_by(pledges, name)
+  prove every group: Group {
+    if funds_with(pledges, goal, group, name, cents) {
+      more > 0 and funds_with(pledges, goal, group, none, more)
+    }
+  } by {
+    prove supports_itself_with(pledges, group, none, more)
+    prove if more <= 0 { supports_itself(pledges, group) }
+  }
+}
