@@ -10,7 +10,7 @@ import ./names { Name }
 import ./pledges { Condition, Group, Pledges, only_old_spelling }
 import ./search
 import ./support { funds_with, given, given_with, has_giver, is_figure, nobody_can_fund }
-import ./support { pledged_by, supports_itself, supports_itself_with, would_seal }
+import ./support { pledged_by, supports_itself_with, would_seal }
 
 // It's the figure that the name is told. One that can't be pledged under has none.
 pub spec fn is_figure_of(pledges: Pledges, goal: Amount, name: Name, amount: Amount?) -> Bool {

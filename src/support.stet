@@ -270,7 +270,4 @@ pub proof fn newcomers(pledges: Pledges, goal: Amount, name: Name, cents: Int) {
   claim would_seal(pledges, goal, none, goal.units)
 
   prove funds_with(pledges, goal, Set(), none, goal.units)
-  prove every group: Group {
-    funds_with(pledges, goal, group, name, cents) == funds_with(pledges, goal, group, none, cents)
-  }
 }

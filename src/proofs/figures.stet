@@ -99,6 +99,7 @@ spec fn are_met_by(waits: [Wait], group: Group, cents: Int) -> Bool {
   }
 }
 
+// The waits say just what the conditions do, so the search needn't look at those.
 proof fn Waits.stand_for_conditions(self, pledges: Pledges, giver: Name?) {
   require @are_those_of(pledges)
   claim every group: Group, cents: Int {
@@ -113,6 +114,7 @@ spec fn Waits.want_more(self, pledges: Pledges, name: Name) -> Bool {
   any wait in @on_giver(name) { wait.cents > pledged_by(pledges, name) }
 }
 
+// So `gap` need only try the names from which someone wants more.
 proof fn Waits.no_better_than_newcomer(
   self,
   pledges: Pledges,
@@ -124,14 +126,4 @@ proof fn Waits.no_better_than_newcomer(
   require nobody_can_fund(pledges, goal), would_seal(pledges, goal, name, cents)
   claim cents > pledged_by(pledges, name)
   claim would_seal(pledges, goal, none, cents - pledged_by(pledges, name))
-
-  spec more = cents - pledged_by(pledges, name)
-  prove every group: Group {
-    if funds_with(pledges, goal, group, name, cents) {
-      more > 0 and funds_with(pledges, goal, group, none, more)
-    }
-  } by {
-    prove supports_itself_with(pledges, group, none, more)
-    prove if more <= 0 { supports_itself(pledges, group) }
-  }
 }
