@@ -38,8 +38,9 @@ no fixed list of members, so one person could pledge under both.
 
 If `status` shows a name with a curly apostrophe, an earlier version saved it. To change that pledge,
 first withdraw it, typed with that very apostrophe, and then pledge again. Until then, a new pledge under
-that name is refused. A condition that names the curly spelling isn't met by the new pledge, so its owner
-has to state it again.
+that name is refused, and it has no figure. If `status` shows both spellings, they count as two pledges,
+and `fill`'s limit covers only the plain one, so withdraw the other. A condition that names the curly
+spelling isn't met by the new pledge, so its owner has to state it again.
 
 | Exit code | Meaning |
 |-|-|
@@ -69,8 +70,9 @@ Each proof is about one run of one command. It starts from the options as they w
 the calls that write a file or print.
 
 **From the command to the ledger**
-- A pledge has the amount and every condition that its options give, and no others. It's unconditional
-  only if it says so. An `--if NAME=AMOUNT` whose amount can't be read never becomes a plain `--if NAME`.
+- A pledge from `pledge` or `change` has the amount and every condition that its options give, and no
+  others. It's unconditional only if it says so. An `--if NAME=AMOUNT` whose amount can't be read never
+  becomes a plain `--if NAME`.
 - The request that's applied is the one that was given, for the account that ran the command. A project
   starts with the goal that was given, and with no pledges.
 - A withdrawal is applied to the old spelling of its name exactly if the ledger has a pledge under that.
@@ -85,8 +87,22 @@ the calls that write a file or print.
 - A withdrawal that isn't refused leaves the pledge out of the ledger, or out of its seal if it has one.
 - Until the seal, the ledger accepts a pledge under a free name, and a change or a withdrawal from the
   account that made the pledge, unless the new pledge names its own member. `pledge` never replaces a
-  different pledge, and `change` never creates one.
+  different pledge, and `change` never creates one. A name isn't free while its pledge is under an old
+  spelling.
 - A request alters nobody else's pledge, nor one that another account made. A refused one alters nothing.
+
+**Figures, `gap` and `fill`**
+- A figure is exact. A pledge of that amount, on the name's present conditions, seals the project with that
+  name in it, and no smaller one does. A name has no figure only if no amount would do, or if it's an old
+  spelling or has its pledge only under one. Every newcomer has the same figure, and there always is one.
+  Working out a figure always ends.
+- `gap` saves no ledger, and prints those figures for the ledger that it read. It lists only names that need
+  less new money than a newcomer, the least first and then by name. It misses none, provided that an open
+  project isn't funded already, which no command leaves so.
+- A `fill` that succeeds leaves this account's pledge sealed, within the limit and on the conditions that
+  it had. Before the seal, it succeeds exactly if the name is free or this account's, and has a figure
+  within the limit, and then it pledges just that figure. After the seal, it succeeds exactly if this
+  account's pledge is sealed within the limit.
 
 **What's saved**
 - Nothing is sealed twice. A command saves the ledger once at most, after taking both locks, and only
@@ -100,9 +116,9 @@ the calls that write a file or print.
   before it's renamed into place, and a save of the ledger succeeds only once the folder is synced too.
 
 **What people are told**
-- `pledge`, `change` and `withdraw` exit with 0 or 4 only if the request wasn't refused, and the ledger
-  that results was saved or was already there. A command line that can't be read, or that asks for help,
-  exits with 2. The one exception is a call for help that's too short to hold a request as well: three
+- `pledge`, `change`, `withdraw` and `fill` exit with 0 or 4 only if the request wasn't refused, and the
+  ledger that results was saved or was already there. A command line that can't be read, or that asks for
+  help, exits with 2. The one exception is a call for help that's too short to hold a request as well: three
   words at most, such as `well pledge --help`. A command that exits with 1 or 2 hasn't saved the ledger.
 - Notices are written only for a sealed ledger that was just saved or read. Each goes in its member's
   own file, and ends with what they owe: their amount if they're in the seal, and otherwise nothing.
@@ -117,13 +133,18 @@ the calls that write a file or print.
 - That the locks are held to the end and keep commands apart, and that what was reported survives kills,
   power cuts and disk errors. So "a successful withdrawal is never counted" is proved of one command, and
   tested across several: on a simulated machine, and with real processes that race and are killed.
+  So is "`fill` seals the project or changes nothing".
+- That `gap` lets go of the locks before it works out the figures.
 - That a command works at all when the disk does. The proofs would let it fail with exit code 3.
 - Turning the typed words into options, names and amounts, and writing an amount in digits. So it's only
   tested that the apostrophes make one member, with every Unicode character and with drawn spellings.
-- That a ledger which an earlier version saved still opens.
+- That a ledger which an earlier version saved still opens, and telling which names are old spellings.
 - The rest of the wording: the list of a pledge's conditions, what a pledge is waiting for, the total of
   an open project, a notice's date and totals, and the message of a refusal. Drawn runs of commands
   compare the output and the notices with a plain model that tries every possible group.
 - That the search is quick. A command takes 0.1 to 0.3 s with 100,000 pledges in one chain. The one that
   seals also waits for the disk once for each notice.
+- That `gap` is quick. It takes about 0.1 s with 1,000 pledges. It makes a search for each name from which
+  someone wants more than it has pledged, so 10,000 pledges that each wait for a different cousin take
+  18 s. `gap NAME` and `fill` work out just one figure.
 - Several Linux accounts are only simulated.
