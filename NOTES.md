@@ -1,9 +1,10 @@
 # Notes
 
 ## Open questions
-- **Should `fill` refuse a name that has a pledge under both the plain and an old spelling (below)?** It
-  doesn't, since the ticket refuses only a name whose pledges are all under old ones. So the limit covers
-  the plain pledge alone, and the old one can be sealed beside it. README.md says to withdraw the old one.
+- **Should `goal` ask for confirmation when the new goal is already funded?** The ticket says that the goal
+  is all that it changes, but rule 3 says that a group that funds the project is sealed at once. The rule
+  wins, so such a `goal` seals. That can't be undone, so typing 120 for 1200 binds everyone who is
+  supported, if they give 120 between them. Any account that can write to the folder can do that.
 
 ## Rules that must always hold
 1. If my pledge is sealed, every condition that I set is met by the people sealed with me.
@@ -20,6 +21,8 @@
 10. A figure is exact: if nothing else changes, pledging it seals the project, and a cent less doesn't.
 11. `fill` either seals the project with me in it or changes no pledge, whoever else is running a
     command. It never binds me for more than my limit, or drops my conditions.
+12. Correcting the goal never loses or alters a pledge, whoever else is running a command.
+13. Once I'm told that the goal is corrected, every later command goes by it, even if the power fails.
 
 ## Other rules
 - A folder holds one project, and its seal closes it. Pledges that were set aside at that moment are
@@ -41,6 +44,8 @@
 - While a name has a pledge only under an old spelling, whichever account made it, `pledge` and `fill`
   are refused, and say which spelling to withdraw first. After the seal, they say that it's too late.
   Such a name has no figure, and neither has an old spelling itself, even one that's only in a condition.
+- Before the seal, `fill` is refused in the same way if the name has a plain pledge as well as an old one,
+  whoever made either. Such a name does have a figure, which `change` can pledge.
 - An amount is more than 0, and is typed as digits with at most two decimal places. So `5.000`, `5,000`,
   `+5` and `5e3` are all refused. There's no currency.
 - A pledge with no conditions has to say `--unconditional`, since it could be binding at once. The
@@ -63,7 +68,11 @@
 - Withdrawing a name that has no pledge is refused, even the second time, so that a mistyped name is
   never reported as withdrawn.
 - After the seal, withdrawing a pledge that was set aside succeeds, and it stays listed as not counted.
-- A project's title and goal can't be changed.
+- A project's title can't be changed. Until the seal, any account that can write to the folder may raise
+  or lower its goal with `goal`, which prints the first line of `status`. An `--if-total` doesn't follow
+  the goal, and `open` goes by the new one. The ledger keeps neither the old goal nor who changed it.
+- If the largest group funds the new goal, `goal` seals it in the same step, and writes the notices.
+- Giving the goal that the project already has always succeeds. After the seal, any other is too late.
 - `open` needs a folder that exists, and refuses one with the sticky bit, such as /tmp.
 - A command waits for the locks for as long as another holds them. `status` and `gap` take them too, so
   they don't work on a read-only disk.
