@@ -39,7 +39,7 @@ no fixed list of members, so one person could pledge under both.
 If `status` shows a name with a curly apostrophe, an earlier version saved it. To change that pledge,
 first withdraw it, typed with that very apostrophe, and then pledge again. Until then, a new pledge under
 that name is refused, and it has no figure. If `status` shows both spellings, they count as two pledges,
-and `fill`'s limit covers only the plain one, so withdraw the other. A condition that names the curly
+and `fill` is refused until the curly one is withdrawn. A condition that names the curly
 spelling isn't met by the new pledge, so its owner has to state it again.
 
 | Exit code | Meaning |

@@ -4,7 +4,7 @@ import json { Json }
 import ./figures
 import ./money { Amount }
 import ./names { Name }
-import ./pledges { Group, Pledge, Pledges, only_old_spelling }
+import ./pledges { Group, Pledge, Pledges, any_old_spelling, only_old_spelling }
 import ./search
 import ./support { conditions_of, depends_on, given, leaves_nobody_out, nobody_can_fund }
 import ./support { supports_itself, would_seal }
@@ -142,6 +142,7 @@ pub fn Ledger.apply(edit self, name: Name, request: Request, now: Moment) {
       :withdraw(_) => succeeds == is_mine
       :fill(limit, _) => succeeds
         == ((is_free or is_mine)
+          and any_old_spelling(old @pledges, name) is none
           and figures.figure(old @pledges, @goal, name) is some(figure)
           and figure <= limit)
     }
@@ -164,6 +165,13 @@ pub fn Ledger.apply(edit self, name: Name, request: Request, now: Moment) {
       and if (old @seal) is none {
         figures.is_figure_of(old @pledges, @goal, name, @pledges[name].amount)
       }
+  }
+
+  // The seal that `fill` makes doesn't bind me a second time, under an old spelling.
+  claim if succeeds and request is :fill(_, _) and (old @seal) is none {
+    every other: Name {
+      if @binds(other) { not names.is_old_spelling_of(other, name) }
+    }
   }
 
   // It tells the truth when it's refused, and it can be run again after the seal.
@@ -259,7 +267,8 @@ fn Ledger.refusal_to_fill(self, name: Name, limit: Amount, account: Int) -> Refu
     return if pledge.account == account and pledge.amount <= limit { none } else { :sealed }
   }
 
-  if only_old_spelling(@pledges, name) is some(saved) { return :old_spelling(saved) }
+  // An old pledge would be sealed beside the plain one, and the limit wouldn't cover it.
+  if any_old_spelling(@pledges, name) is some(saved) { return :old_spelling(saved) }
   if @pledges.get(name) is some(current) and current.account != account {
     :other_account
   } else {

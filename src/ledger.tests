@@ -70,6 +70,22 @@ test "fill raises only a pledge of the same account, and a new one is that accou
   expect ledger.binds("kofi") and ledger.pledges["kofi"] == Pledge { ..offer(40), account: 7 }
 }
 
+test "fill is refused for each old spelling in turn, whoever made the pledges" {
+  (plain, curly) = (each(0, 7), each(0, 7))
+  pledges = Map.of_pairs<Name, Pledge>([
+    ("n'golo", Pledge { ..offer(1), account: plain }),
+    ("n’golo", Pledge { ..offer(1), account: curly }),
+    ("n‘golo", offer(1, [:gives("yaw", none)])),
+  ])
+  var ledger = Ledger { ..Ledger.new("Well", 100), pledges }
+  expect ledger.ask("n'golo", :fill(100, 0)) fails :old_spelling("n’golo")
+  ledger.ask("n’golo", :withdraw(curly))
+  expect ledger.ask("n'golo", :fill(100, 0)) fails :old_spelling("n‘golo")
+  ledger.ask("n‘golo", :withdraw(0))
+  ledger.ask("n'golo", :fill(100, plain))
+  expect ledger.binds("n'golo")
+}
+
 test "after the seal, fill succeeds only for this account's pledge, sealed within the limit" {
   var ledger = funded()
   ledger.ask("ama", :fill(each<Amount>(60, 60.01), 0))

@@ -607,6 +607,32 @@ test "a name with a pledge under both spellings can repeat its plain one" with s
   })
 }
 
+test "fill doesn't bind a member under both spellings, for more than their limit" with scenarios {
+  (curly, typed) = (each(curly_names), each("N’Golo", `"N'Golo"`))
+  saved = `{"title":"Well","goal":1000.00,"pledges":{`
+    + `"n'golo":{"amount":100.00,"conditions":[],"account":0},`
+    + `"n’golo":{"amount":500.00,"conditions":[],"account":0}}}`
+  with_folder(() => {
+    write_file("well/ledger.json", saved.replace("n’golo", curly))
+    expect_refusal("fill {typed} --up-to {each(1, 500, 1000)}", withdraw_first("n'golo", curly))
+    expect read_file("well/ledger.json") == saved.replace("n’golo", curly)
+    expect iwill("gap {typed}").ends_with("  n'golo can seal it with 500.00 (400.00 more)\n")
+
+    _ = iwill("withdraw {curly}")
+    expect iwill("fill {typed} --up-to 1000")
+      == "Well: sealed, with 1,000.00 of 1,000.00 binding\n  n'golo: 1,000.00: sealed\n"
+  })
+}
+
+test "an old spelling doesn't keep out another name's fill, or a repeat after the seal"
+    with scenarios {
+  with_old_ledger("n’golo", () => {
+    heading = "Well: sealed, with 1,000.00 of 1,000.00 binding\n"
+    expect iwill("fill esi --up-to 300") == heading + "  esi: 300.00: sealed\n"
+    expect iwill("fill N’Golo --up-to 400") == heading + "  n'golo: 400.00: sealed\n"
+  })
+}
+
 test "which spelling a withdrawal means is settled in its own turn" with scenarios {
   other = each("well withdraw N’Golo", "well pledge esi 300 --unconditional")
   with_old_ledger("n’golo", () => {

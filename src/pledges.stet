@@ -23,6 +23,21 @@ pub fn Pledge.names(self, member: Name) -> Bool {
   @conditions.any(condition => condition is :gives(name, _) and name == member)
 }
 
+// Returns an old spelling of this member's name that has a pledge.
+pub fn any_old_spelling(pledges: Pledges, member: Name) -> Name? {
+  claim (result is none)
+    == every saved, _ in pledges { not names.is_old_spelling_of(saved, member) }
+  claim if result is some(saved) {
+    pledges.has(saved) and names.is_old_spelling_of(saved, member)
+  }
+
+  for saved, _ in pledges {
+    if names.is_old_spelling_of(saved, member) { return saved }
+  }
+
+  none
+}
+
 // Returns the old spelling that has this member's pledge, if they have none under their own name.
 pub fn only_old_spelling(pledges: Pledges, member: Name) -> Name? {
   claim (result is none)
@@ -32,12 +47,7 @@ pub fn only_old_spelling(pledges: Pledges, member: Name) -> Name? {
     pledges.has(saved) and names.is_old_spelling_of(saved, member)
   }
 
-  if pledges.has(member) { return none }
-  for saved, _ in pledges {
-    if names.is_old_spelling_of(saved, member) { return saved }
-  }
-
-  none
+  if pledges.has(member) { none } else { any_old_spelling(pledges, member) }
 }
 
 pub fn Condition.describe(self) -> Text {
