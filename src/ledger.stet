@@ -65,8 +65,9 @@ pub type Refusal =
   | over_limit(figure: Amount)
   | sealed
   | closed
+  | goal_sealed
 
-// These words follow the member's name.
+// These words follow the member's name, or "the new goal".
 pub fn Refusal.message(self) -> Text {
   match self {
     :already_pledged => "already has a different pledge. Use `change` to replace it"
@@ -79,6 +80,7 @@ pub fn Refusal.message(self) -> Text {
       "can seal it with {money.show(figure)}, which is more than --up-to allows"
     :sealed => "is too late: the pledge is sealed, and binding"
     :closed => "is too late: the project was funded and sealed without this pledge"
+    :goal_sealed => "is too late: the project is funded and sealed"
   }
 }
 
@@ -222,6 +224,24 @@ pub fn Ledger.apply(edit self, name: Name, request: Request, now: Moment) {
   } by {
     support.pledging(old @pledges, @pledges, @goal, name, @pledges[name].amount.units)
   }
+
+  @seal_if_funded(now)
+}
+
+// Replaces the goal, or fails with a Refusal. The pledges may already fund a lower one, and then
+// they're sealed, as after any other change.
+pub fn Ledger.correct_goal(edit self, goal: Amount, now: Moment) {
+  if @seal is not none {
+    if goal != @goal { fail Refusal.goal_sealed }
+    return
+  }
+
+  @goal = goal
+  @seal_if_funded(now)
+}
+
+fn Ledger.seal_if_funded(edit self, now: Moment) {
+  proved require @seal is none
 
   group = search.largest_group(@pledges)
   proof support.largest_gives_most(@pledges, group)

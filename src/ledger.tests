@@ -95,6 +95,42 @@ test "after the seal, fill succeeds only for this account's pledge, sealed withi
   expect ledger == funded()
 }
 
+fn Ledger.correct(edit self, goal: Amount) { @correct_goal(goal, Moment.epoch()) }
+
+test "a new goal leaves the pledges alone, even a target that was equal to the old one" {
+  var ledger = Ledger.new("Well", 100)
+  ledger.ask("ama", :add(offer(60)))
+  ledger.ask("kofi", :add(Pledge { ..offer(30, [:total(100)]), account: 7 }))
+  before = copy ledger
+  goal = each<Amount>(60.01, 90, 100, 100.01, Amount.units(Int.max_value()))
+  ledger.correct(goal)
+  expect ledger == Ledger { ..before, goal }
+}
+
+test "a goal that the pledges already fund seals the whole of the largest group" {
+  var ledger = Ledger.new("Well", 1000)
+  for name, pledge in funded().pledges { ledger.ask(name, :add(pledge)) }
+  ledger.correct(100.01)
+  expect ledger.seal is none
+
+  goal = each<Amount>(100, 0.01)
+  ledger.correct(goal)
+  expect ledger == Ledger { ..funded(), goal }
+}
+
+test "a project that nobody supports stays open, however low its goal" {
+  var ledger = Ledger.new("Well", 100)
+  ledger.correct(0.01)
+  expect ledger == Ledger.new("Well", 0.01)
+}
+
+test "after the seal, only the goal that the project has is accepted" {
+  var ledger = funded()
+  ledger.correct_goal(100, Moment.epoch() + 24h)
+  expect ledger.correct(each<Amount>(99.99, 100.01)) fails :goal_sealed
+  expect ledger == funded()
+}
+
 test "any run of requests, from any accounts, goes as the model says" (
   goal: Target,
   actions: List<Action>,
