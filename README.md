@@ -16,6 +16,7 @@ iwill well pledge Yaw 900 --if Abena                 # if Abena gives anything
 iwill well change Esi 250 --if-total 1000            # if the group gives 1,000, counting Esi
 iwill well withdraw Yaw
 iwill well status                                    # says what each pledge is waiting for
+iwill well goal 950                                  # the builder's quote has changed
 iwill well gap                                       # says who could seal it, and with how much
 iwill well pledge Kofi 350 --if Ama                  # this one seals Ama, Esi and Kofi
 cat well/notice-ama.txt
@@ -23,6 +24,11 @@ cat well/notice-ama.txt
 
 A pledge may have any number of `--if` conditions and one `--if-total`, and all of them have to be met.
 `change` replaces the conditions along with the amount, so state them again.
+
+Until the seal, anyone who can write to the folder can raise or lower the goal with `goal`. The pledges
+stay as they are, and an `--if-total` doesn't follow the goal. **If what's supported already reaches the new
+goal, the project is sealed at once, for good,** so check the amount against `status` first. A `goal` that
+was interrupted can be run again.
 
 A name's *figure* is the least amount at which its pledge would seal the project, with its conditions and
 every other pledge as they are. `gap` shows the figure of a newcomer, who is in no pledge or condition, and
@@ -45,7 +51,7 @@ spelling isn't met by the new pledge, so its owner has to state it again.
 | Exit code | Meaning |
 |-|-|
 | 0 | Done, and on the disk. |
-| 1 | Refused, as when a withdrawal comes after the pledge was sealed. No pledge has changed. |
+| 1 | Refused, as when a withdrawal comes after the pledge was sealed. Neither a pledge nor the goal has changed. |
 | 2 | A mistake in the command line, or `--help` along with a request. Nothing was done. |
 | 3 | The folder couldn't be used. A change may or may not have been saved, so check `status`. |
 | 4 | Done, and the project is sealed, but a notice couldn't be written. `status` tries again. |

@@ -16,6 +16,7 @@ pub type Command =
   | status                                            // show who is in, and what the rest wait for
   | gap(name: Member?)                                // show who could seal it, and with how much
   | fill(name: Member, Fill)                          // give whatever it takes to seal it now
+  | goal(amount: TypedAmount)                         // correct the goal, which may seal it
 
 pub data Open {
   goal: TypedAmount,  // what the project costs

@@ -5,6 +5,7 @@ import system
 import unix { Process }
 import ./arguments { Command, Options }
 import ./ledger { Ledger, Request }
+import ./money { Amount }
 import ./names { Name }
 import ./report
 import ./shared_folder { Answer, Outcome, Problem }
@@ -32,8 +33,12 @@ claim before shared_folder.Turn.save(_, _) {
     or (last io.Folder.list_names(_, "") returned files and not shared_folder.has_a_notice(files))
 }
 
-// Only these two say what they save, so a new command has to go through one of them.
-claim never uses shared_folder.Turn.save except [shared_folder.create, shared_folder.ask]
+// Only these three say what they save, so a new command has to go through one of them.
+claim never uses shared_folder.Turn.save except [
+  shared_folder.create,
+  shared_folder.ask,
+  shared_folder.correct_goal,
+]
 
 // Notices come only from the ledger that was just saved, or else just read.
 claim never uses shared_folder.Turn.deliver except [shared_folder.Turn.finish]
@@ -182,6 +187,17 @@ fn ask(path: Path, name: Name, request: Request, old_spelling: Name? = none) -> 
   check_notices(outcome)
 }
 
+fn correct_goal(path: Path, goal: Amount) -> u8 {
+  outcome = shared_folder.correct_goal(path, goal)
+  if outcome.refusal is some(reason) {
+    _ = check_notices(outcome)
+    return complain(:refused, "the new goal {reason.message()}")
+  }
+
+  Console.print(report.overview(outcome.ledger).join("\n"))
+  check_notices(outcome)
+}
+
 fn check_notices(outcome: Outcome) -> u8 {
   e = outcome.notice_failure else return 0
   complain(:notices_due, "the seal stands, but a notice is missing. `status` tries again: {e}")
@@ -210,6 +226,7 @@ fn run(path: Path, command: Command) -> u8 {
     :status => show(shared_folder.look(path))
     :gap(member) => show_gap(shared_folder.look(path), member?.name)
     :fill(member, fill) => ask(path, member.name, :fill(fill.limit.amount, account))
+    :goal(typed) => correct_goal(path, typed.amount)
   }
 }
 

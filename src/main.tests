@@ -29,7 +29,7 @@ fn expect_refusal(command: Str, message: Str) {
 test "a folder holds one project" with scenarios {
   with_folder(() => {
     expect_refusal(
-      each("status", "gap"),
+      each("status", "gap", "goal 5"),
       "there's no project in this folder. Start one with `open`",
     )
     expect read_file("well/ledger.lock") is none
@@ -55,7 +55,7 @@ test "a bad title or goal is a usage error" with scenarios {
 test "a damaged ledger is reported, and left as it is" with scenarios {
   with_folder(() => {
     write_file("well/ledger.json", `{"title":"We`)
-    outcome = run_command("well {each("status", "gap", "open Well --goal 5")}")
+    outcome = run_command("well {each("status", "gap", "goal 5", "open Well --goal 5")}")
     expect outcome.exit_code == 3 and outcome.stderr.contains("the ledger is damaged")
     expect read_file("well/ledger.json") == `{"title":"We`
   })
@@ -239,6 +239,7 @@ test "help that comes with a command, wherever it is, does nothing and says so" 
       "fill kofi --up-to=500",
       "change esi 1 --unconditional",
       "open Well --goal=1000",
+      "goal 1200",
     )
     var words = "well {command}".words().map(word => "{word}")
     words.insert(each(0..=words.size), each("-h", "--help"))
@@ -253,6 +254,7 @@ test "help by itself succeeds" with scenarios {
   with_folder(() => {
     expect run_command("--help").exit_code == 0
     expect iwill(each("pledge --help", "help pledge")).contains("--if-total AMOUNT")
+    expect iwill("goal --help").contains("goal AMOUNT")
   })
 }
 
@@ -328,7 +330,7 @@ test "any later command restores a notice that was lost or altered" with scenari
     remove_file("well/notice-esi.txt")
     write_file("well/notice-esi.txt", "You owe nothing.\n")
     _ = run_command(
-      "well {each("status", "gap", "gap ama", "withdraw ama", "open Well --goal 1000")}"
+      "well {each("status", "gap", "gap ama", "withdraw ama", "open Well --goal 1000", "goal 1000", "goal 5")}"
     )
     expect_notices()
   })
@@ -462,6 +464,22 @@ test "another account can pledge and seal, but can't alter a pledge that isn't i
   expect run("well", :change(ama, TypedAmount { amount: 100 }, terms)) == 1
   expect run("well", :pledge(Member { name: "kofi" }, TypedAmount { amount: 40 }, terms)) == 0
   expect io.read_text("well/notice-ama.txt").ends_with("You owe 60.00.\n")
+}
+
+test "another account can correct the goal, and a pledge stays with the account that made it"
+    with Fs, Disk, Disks, FileInfo, FileControl = FakeDisk.new(),
+      Process, ProcessControl = FakeProcess.new() {
+  ama = Member { name: "ama" }
+  terms = Terms { givers: [], total: none, unconditional: true }
+  io.make_folders("well")
+  expect run("well", :open("Well", Open { goal: TypedAmount { amount: 100 } })) == 0
+  expect run("well", :pledge(ama, TypedAmount { amount: 60 }, terms)) == 0
+
+  Process.own_user = 1001
+  Fs.user = 1001
+  expect run("well", :goal(TypedAmount { amount: 120 })) == 0
+  expect run("well", :open("Well", Open { goal: TypedAmount { amount: 120 } })) == 0
+  expect run("well", :withdraw(ama)) == 1
 }
 
 test "the largest amounts and odd names survive a save" with scenarios {
@@ -850,5 +868,90 @@ test "whatever fails in a race, fill binds a member within the limit or not at a
     if outcomes[0].exit_code is 0 | 4 { expect line is not none }
     if outcomes[0].exit_code == 1 { expect line is none }
     if line is not none { expect run_command(filling).exit_code == 0 }
+  })
+}
+
+const goal_too_late = "the new goal is too late: the project is funded and sealed"
+
+test "a project from an earlier version goes by its corrected goal, up to the seal" with scenarios {
+  saved = `{"title":"Well","goal":1000.00,"pledges":{`
+    + `"ama":{"amount":400.00,"conditions":[{"gives":["kofi",300.00]}],"account":0},`
+    + `"esi":{"amount":200.00,"conditions":[],"account":0},`
+    + `"efua":{"amount":100.00,"conditions":[{"total":1000.00}],"account":0}}}`
+    + "\n"
+  with_folder(() => {
+    write_file("well/ledger.json", saved)
+    expect iwill("goal 1200") == "Well: open, with 200.00 of 1,200.00 supported\n"
+    expect read_file("well/ledger.json") == saved.replace(`"goal":1000`, `"goal":1200`)
+
+    expect iwill("pledge Kofi 300 --if Ama") == """
+      Well: open, with 1,000.00 of 1,200.00 supported
+        kofi: 300.00 if ama gives: supported
+
+      """
+    expect iwill("goal 1100.50") == "Well: open, with 1,000.00 of 1,100.50 supported\n"
+    mistyped = run_command("well goal 1.300")
+    expect mistyped.exit_code == 2 and mistyped.stdout == "" and mistyped.stderr.contains("decimal")
+
+    heading = "Well: sealed, with 1,100.50 of 1,100.50 binding\n"
+    expect iwill("fill Yaw --up-to 150") == heading + "  yaw: 100.50: sealed\n"
+    sealed = read_file("well/ledger.json")
+    expect_refusal("goal {each(1300, 1000)}", goal_too_late)
+    expect iwill("goal 1100.5") == heading
+    expect read_file("well/ledger.json") == sealed
+  })
+}
+
+test "open goes by the corrected goal, and the correction can be run again" with scenarios {
+  with_pledges(() => {
+    heading = "Well: open, with 250.50 of 1,200.00 supported\n"
+    expect iwill("goal 1200") == heading
+    saved = read_file("well/ledger.json")
+    expect iwill("goal 1200") == heading
+    expect iwill("open Well --goal 1200") == iwill("status")
+    expect_refusal("open Well --goal 1000", "this folder already has another project")
+    expect read_file("well/ledger.json") == saved
+  })
+}
+
+test "a bad new goal is a usage error, and changes nothing" with scenarios {
+  with_pledges(() => {
+    saved = read_file("well/ledger.json")
+    arguments = each("", "0", "-5", "1,200", "5e3", "99999999999999999999", "1 200", "--goal 1200")
+    expect run_command("well goal {arguments}").exit_code == 2
+    expect read_file("well/ledger.json") == saved
+  })
+}
+
+test "a goal that's lowered to what's supported seals the project, with notices" with scenarios {
+  with_pledges(() => {
+    expect iwill("goal 250.51") == "Well: open, with 250.50 of 250.51 supported\n"
+    expect notice("esi") is none
+
+    goal = each("250.50", "0.01")
+    expect iwill("goal {goal}") == "Well: sealed, with 250.50 of {goal} binding\n"
+    expect notice(each("ama", "yaw")) is some(text) and text.ends_with("You owe nothing.\n")
+    expect notice("esi") == """
+      To esi
+
+      Well was funded on 2027-03-01 (UTC).
+      1 member will give 250.50 toward its goal of {goal}.
+
+      Your pledge was 250.50.
+      It is sealed and binding. You owe 250.50.
+
+      """
+    expect_refusal("withdraw esi", "esi is too late: the pledge is sealed, and binding")
+  })
+}
+
+test "goal reports a notice that it couldn't write, even when it's refused" with scenarios {
+  with_pledges(() => {
+    write_file("well/notice-ama.txt/in-the-way", "")
+    outcome = run_command("well goal 250")
+    expect outcome.exit_code == 4 and outcome.stderr.contains("notice-ama.txt")
+    expect outcome.stdout == "Well: sealed, with 250.50 of 250.00 binding\n"
+    expect run_command("well goal 1000")
+      == CommandResult { exit_code: 1, stderr: outcome.stderr + "iwill: {goal_too_late}\n" }
   })
 }

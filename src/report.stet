@@ -54,6 +54,13 @@ pub fn receipt(ledger: Ledger, name: Name) -> List<Text> {
   summary(ledger, [name])
 }
 
+// Just the line for the project.
+pub fn overview(ledger: Ledger) -> List<Text> {
+  claim reports_on(result, ledger, [])
+
+  summary(ledger, [])
+}
+
 // The line shows this figure, and the new money if the name has a pledge.
 spec fn shows_figure(line: Str, ledger: Ledger, name: Name, figure: Amount?) -> Bool {
   amount = figure else return line == "  {name} can't seal it alone"

@@ -4,6 +4,7 @@ import io
 import json
 import unix { ProcessControl }
 import ./ledger { Ledger, Refusal, Request }
+import ./money { Amount }
 import ./names { Name }
 import ./report { Notice, says_what_is_owed }
 
@@ -308,4 +309,15 @@ pub fn ask(path: Path, name: Name, request: Request, old_spelling: Name?) -> Ans
 
   if ledger != found { turn.save(ledger) }
   Answer { name: meant, outcome: turn.finish(ledger) }
+}
+
+// Replaces the project's goal. As in `ask`, every pledge stays locked from the read to the save,
+// and any seal is saved in the same step.
+pub fn correct_goal(path: Path, goal: Amount) -> Outcome {
+  turn = enter(path)
+  found = turn.load()
+  var ledger = copy found
+  ledger.correct_goal(goal, Clock.now()) catch reason { return turn.finish(found, reason) }
+  if ledger != found { turn.save(ledger) }
+  turn.finish(ledger)
 }
