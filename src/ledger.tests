@@ -131,6 +131,17 @@ test "after the seal, only the goal that the project has is accepted" {
   expect ledger == funded()
 }
 
+fn Ledger.act(edit self, action: Action) {
+  account = action.account()
+  match action.step {
+    :add(added) => @ask(added.person.member(), :add(added.pledge(account)))
+    :change(changed) => @ask(changed.person.member(), :change(changed.pledge(account)))
+    :withdraw(person) => @ask(person.member(), :withdraw(account))
+    :fill(person, limit) => @ask(person.member(), :fill(model.whole(limit), account))
+    :goal(goal) => @correct(model.whole(goal))
+  }
+}
+
 test "any run of requests, from any accounts, goes as the model says" (
   goal: Target,
   actions: List<Action>,
@@ -138,12 +149,11 @@ test "any run of requests, from any accounts, goes as the model says" (
   var ledger = Ledger.new("Well", model.whole(goal)), project = Project { goal }
   for action in actions {
     var refusal: Refusal? = none
-    ledger.ask(action.step.person().member(), action.step.request(action.account())) catch reason {
-      refusal = reason
-    }
+    ledger.act(action) catch reason { refusal = reason }
 
     expect refusal == project.take_step(action.step, action.account())
     expect ledger.pledges == project.pledges and ledger.seal?.group == project.sealed
+    expect ledger.goal == model.whole(project.goal)
   }
 }
 

@@ -365,11 +365,12 @@ test "any run of commands prints and writes just what the model says" (goal: Tar
     var project = Project { goal }
     expect iwill("open Well --goal {goal}") == wording.report(project, [])
     for step in steps.map(drawn => wording.typable(drawn)) {
-      name = step.person().member()
+      name = step.member()
       if project.take_step(step, account: 0) is some(reason) {
-        expect_refusal(wording.typed(step), "{name} {reason.message()}")
+        expect_refusal(wording.typed(step), "{name else "the new goal"} {reason.message()}")
       } else {
-        expect iwill(wording.typed(step)) == wording.report(project, [name])
+        members: List<Name> = if name is some(member) { [member] } else { [] }
+        expect iwill(wording.typed(step)) == wording.report(project, members)
       }
 
       heading = wording.report(project, [])

@@ -1,6 +1,6 @@
 // A slow, plain version of the rules, written from SPEC.md and NOTES.md, and small pledges to try
 // it on. It calls none of the program's logic.
-import ./ledger { Refusal, Request }
+import ./ledger { Refusal }
 import ./money { Amount }
 import ./names { Name }
 import ./pledges { Condition, Group, Pledge, Pledges }
@@ -24,7 +24,13 @@ pub type WishCount = Int where 0 <= it <= 4
 
 pub fn Offer.wishes(self) -> [Wish] { @pool[..@wish_count] }
 
-pub type Step = add(Offer) | change(Offer) | withdraw(Person) | fill(Person, limit: Small)
+pub type Step =
+  | add(Offer)
+  | change(Offer)
+  | withdraw(Person)
+  | fill(Person, limit: Small)
+  | goal(Target)
+
 pub data Action { step: Step, actor: Actor }
 pub type Actor = Int where 0 <= it <= 3
 
@@ -41,19 +47,12 @@ pub fn Offer.pledge(self, account: Int = 0) -> Pledge {
   Pledge { amount: whole(@amount), conditions, account }
 }
 
-pub fn Step.person(self) -> Person {
+// This is none for a step that isn't about a member.
+pub fn Step.member(self) -> Name? {
   match self {
-    :add(offer) | :change(offer) => offer.person
-    :withdraw(person) | :fill(person, _) => person
-  }
-}
-
-pub fn Step.request(self, account: Int) -> Request {
-  match self {
-    :add(offer) => :add(offer.pledge(account))
-    :change(offer) => :change(offer.pledge(account))
-    :withdraw(_) => :withdraw(account)
-    :fill(_, limit) => :fill(whole(limit), account)
+    :add(offer) | :change(offer) => offer.person.member()
+    :withdraw(person) | :fill(person, _) => person.member()
+    :goal(_) => none
   }
 }
 
@@ -109,18 +108,19 @@ pub data Project { goal: Target, pledges: Pledges = Map(), sealed: Group? = none
 
 // Takes a step, or returns why it's refused.
 pub fn Project.take_step(edit self, step: Step, account: Int) -> Refusal? {
-  name = step.person().member()
   refusal = @refusal(step, account)
   if refusal is not none or @sealed is not none { return refusal }
 
   match step {
-    :add(offer) | :change(offer) => @pledges[name] = offer.pledge(account)
-    :withdraw(_) => @pledges.retain((member, _) => member != name)
-    :fill(_, limit) => {
+    :add(offer) | :change(offer) => @pledges[offer.person.member()] = offer.pledge(account)
+    :withdraw(person) => @pledges.retain((member, _) => member != person.member())
+    :fill(person, limit) => {
+      name = person.member()
       amount = figure(@pledges, @goal, name) else return :no_figure
       if amount > whole(limit) { return :over_limit(amount) }
       @pledges[name] = offered(@pledges, name, amount, account)
     }
+    :goal(goal) => @goal = goal
   }
 
   best = best_group(@pledges)
@@ -129,7 +129,11 @@ pub fn Project.take_step(edit self, step: Step, account: Int) -> Refusal? {
 }
 
 fn Project.refusal(self, step: Step, account: Int) -> Refusal? {
-  name = step.person().member()
+  if step is :goal(goal) {
+    return if @sealed is none or goal == @goal { none } else { :goal_sealed }
+  }
+
+  name = step.member() else panic("every other step is about a member")
   current = @pledges.get(name)
   is_bound = @sealed is some(group) and group.has(name)
   is_foreign = current is some(pledge) and pledge.account != account

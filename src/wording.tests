@@ -24,6 +24,7 @@ pub fn typed(step: Step) -> Text {
     :change(offer) => ("change", offer)
     :withdraw(person) => return "withdraw {spelled(person)}"
     :fill(person, limit) => return "fill {spelled(person)} --up-to {limit}"
+    :goal(goal) => return "goal {goal}"
   }
 
   options = offer.wishes().map(wish => match wish {
