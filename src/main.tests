@@ -956,3 +956,43 @@ test "goal reports a notice that it couldn't write, even when it's refused" with
       == CommandResult { exit_code: 1, stderr: outcome.stderr + "iwill: {goal_too_late}\n" }
   })
 }
+
+// The first keeps `sealing_pledge` from funding the project, and the second seals Esi alone.
+const corrections: List<Text> = ["well goal 1200", "well goal 250"]
+
+test "goal and another command at once act as if one ran after the other" with scenarios {
+  correction = each(corrections)
+  rival = each<Text>(
+    Racer.seal.arguments,
+    Racer.lower.arguments,
+    filling,
+    "well withdraw esi",
+    "well goal 1100",
+    "well open Well --goal 1000",
+  )
+  with_pledges(() => check_concurrent(correction, rival, reads: ["well status"]))
+}
+
+test "whatever fails, a new goal and its seal happen together or not at all" with scenarios {
+  correction = each(corrections)
+  with_pledges(() => check_all_or_nothing(correction, reads: ["well status"]))
+}
+
+test "whatever fails in a race, a corrected goal lasts and no pledge is lost" with scenarios {
+  with_pledges(() => {
+    before = iwill("status")
+    racers = ["well goal 1200", "well goal 1200", "well pledge adjoa 5 --if abena"]
+    outcomes = simulate(() => tasks.map(racers, racer => run_command(racer)))
+    power_loss()
+
+    status = iwill("status")
+    adjoa = "  adjoa: 5.00 if abena gives: set aside until abena gives\n"
+    corrected = before.replace(" of 1,000.00 ", " of 1,200.00 ")
+    expect [before, corrected].has(status.replace(adjoa, ""))
+    if outcomes.any(outcome => outcome.stdout.contains(" of 1,200.00 ")) {
+      expect status.replace(adjoa, "") == corrected
+    }
+
+    if outcomes[2].exit_code == 0 { expect status.contains(adjoa) }
+  })
+}

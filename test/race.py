@@ -103,3 +103,39 @@ def race_to_fill(folder):
 
 fills = sum(race_to_fill(f"fill{number}") for number in range(20))
 print(f"{fills} of 20 races ended in a fill")
+
+
+def race_to_correct(folder):
+    """Each member pledges 10, while two people lower the goal, and only 60 can be reached."""
+    def act(arguments):
+        time.sleep(random.uniform(0, 0.05))
+        may_be_killed = arguments[0] == "goal" and random.random() < 0.15
+        return run(folder, *arguments, kill_after=random.uniform(0, 0.02) if may_be_killed else None)
+
+    commands = [("goal", "500"), ("goal", "60")]
+    commands += [("pledge", name, "10", "--unconditional") for name in MEMBERS]
+    os.mkdir(folder)
+    assert run(folder, "open", "Well", "--goal", "1000") == 0
+    with ThreadPoolExecutor(len(commands)) as pool:
+        high, low, *pledged = pool.map(act, commands)
+
+    headline, *lines = subprocess.check_output([PROGRAM, folder, "status"], text=True).splitlines()
+    story = (high, low, pledged, headline, lines)
+    is_sealed = headline.startswith("Well: sealed")
+    accepted = sorted(name for name, code in zip(MEMBERS, pledged) if code == 0)
+    standing = "sealed" if is_sealed else "supported"
+    assert lines == [f"  {name}: 10.00: {standing}" for name in accepted], story
+    assert low != 1, story
+    if is_sealed:
+        assert len(accepted) >= 6, story
+        assert headline == f"Well: sealed, with {10 * len(accepted)}.00 of 60.00 binding", story
+    else:
+        # The first goal is left only if neither correction was reported.
+        goals = ["500.00", "1,000.00"] if high == low == KILLED else ["500.00"]
+        assert headline in [f"Well: open, with 120.00 of {goal} supported" for goal in goals], story
+        assert high != 1, story
+    return is_sealed
+
+
+corrections = sum(race_to_correct(f"goal{number}") for number in range(20))
+print(f"{corrections} of 20 races ended in a seal at the lower goal")
