@@ -231,6 +231,30 @@ pub fn Ledger.apply(edit self, name: Name, request: Request, now: Moment) {
 // Replaces the goal, or fails with a Refusal. The pledges may already fund a lower one, and then
 // they're sealed, as after any other change.
 pub fn Ledger.correct_goal(edit self, goal: Amount, now: Moment) {
+  // It's refused only if it would change the goal of a sealed project.
+  claim fails == ((old @seal) is not none and goal != old @goal)
+  claim if fails { identical(self, old self) } else { @goal == goal }
+
+  // No pledge is lost or altered, so an `--if-total` doesn't follow the goal.
+  claim @title == old @title and identical(@pledges, old @pledges)
+
+  // Nobody is bound by a group that falls short of the new goal, and no group that funds it is left
+  // waiting.
+  claim if (old @seal) is none {
+    if @seal is some(seal) {
+      supports_itself(@pledges, seal.group)
+        and leaves_nobody_out(@pledges, seal.group)
+        and given(@pledges, seal.group) >= goal.units
+    } else {
+      nobody_can_fund(@pledges, goal)
+    }
+  }
+
+  // A dearer quote never binds anyone, and nor does running the command again.
+  claim if (old @seal) is none and nobody_can_fund(old @pledges, old @goal) and goal >= old @goal {
+    @seal is none
+  }
+
   if @seal is not none {
     if goal != @goal { fail Refusal.goal_sealed }
     return

@@ -95,6 +95,13 @@ spec fn asks_for(command: Command, name: Name, request: Request, old_spelling: N
   }
 }
 
+// A goal is corrected only to the amount that was typed.
+claim before shared_folder.correct_goal(_, goal) {
+  any cli.read<Options>(_, _, _, _, _) returned options {
+    options.command is :goal(typed) and goal == typed.amount
+  }
+}
+
 table Exit      | code: u8 {
   refused       | 1
   usage         | 2
@@ -188,6 +195,20 @@ fn ask(path: Path, name: Name, request: Request, old_spelling: Name? = none) -> 
 }
 
 fn correct_goal(path: Path, goal: Amount) -> u8 {
+  claim if succeeds {
+    any shared_folder.correct_goal(_, asked) returned outcome {
+      asked == goal and result == promised_code(outcome)
+    }
+  }
+
+  // Unless it's refused, it prints the line for the project, and no other.
+  claim if succeeds and result != 1 { Console.print called }
+  claim before Console.print(text) {
+    last shared_folder.correct_goal returned outcome
+      and outcome.refusal is none
+      and is_report(text, outcome.ledger, [])
+  }
+
   outcome = shared_folder.correct_goal(path, goal)
   if outcome.refusal is some(reason) {
     _ = check_notices(outcome)
@@ -252,7 +273,7 @@ fn main() -> u8 {
   claim before cli.read<Options>(_, _, _, _, prints_help) { not prints_help }
 
   // A command line that isn't carried out exits with 2, unless all it can be is a call for help.
-  // The shortest request is FOLDER withdraw NAME, so three words can't hold both.
+  // The shortest requests are like FOLDER withdraw NAME, so three words can't hold both.
   claim cli.read<Options> never failed
     or result == 2
     or (result == 0
@@ -261,9 +282,16 @@ fn main() -> u8 {
 
   // A member's request is reported as done only if it was made, and wasn't refused.
   claim every cli.read<Options>(_, _, _, _, _) returned options {
-    options.command is :open(_, _) | :status | :gap(_)
+    options.command is :open(_, _) | :status | :gap(_) | :goal(_)
       or (result == 0 or result == 4)
         == any shared_folder.ask(_, _, _, _) returned answer { answer.outcome.refusal is none }
+  }
+
+  // So is a correction of the goal.
+  claim every cli.read<Options>(_, _, _, _, _) returned options {
+    options.command is not :goal(_)
+      or (result == 0 or result == 4)
+        == any shared_folder.correct_goal(_, _) returned outcome { outcome.refusal is none }
   }
 
   // A notice that couldn't be written is always reported, even after a refusal.

@@ -314,6 +314,43 @@ pub fn ask(path: Path, name: Name, request: Request, old_spelling: Name?) -> Ans
 // Replaces the project's goal. As in `ask`, every pledge stays locked from the read to the save,
 // and any seal is saved in the same step.
 pub fn correct_goal(path: Path, goal: Amount) -> Outcome {
+  // This very goal is given, once, to the ledger that was read. What's saved and reported is the
+  // result, so all that `Ledger.correct_goal` claims is true of the folder's ledger.
+  claim before Ledger.correct_goal(start, asked, _) {
+    Ledger.correct_goal never called
+      and asked == goal
+      and last Turn.load returned was
+      and identical(was, start)
+  }
+
+  claim before Turn.save(_, saved) {
+    any Ledger.correct_goal(corrected, _, _) returned _ { identical(corrected, saved) }
+  }
+
+  claim if succeeds {
+    Turn.finish(_, result.ledger, result.refusal) returned result
+  }
+
+  claim if succeeds {
+    if result.refusal is some(reason) {
+      Turn.save never called and any Ledger.correct_goal(_, _, _) failed why { why == reason }
+    } else {
+      any Ledger.correct_goal(corrected, _, _) returned _ { identical(corrected, result.ledger) }
+    }
+  }
+
+  // Whatever it saves has every pledge that it read, as it was.
+  claim before Turn.save(_, saved) {
+    last Turn.load returned was and identical(saved.pledges, was.pledges)
+  }
+
+  // Unless it's refused, the ledger has that goal, and was either saved or found so.
+  claim if succeeds and result.refusal is none {
+    result.ledger.goal == goal
+      and (Turn.save(_, result.ledger) returned _
+        or (Turn.save never called and last Turn.load returned was and was == result.ledger))
+  }
+
   turn = enter(path)
   found = turn.load()
   var ledger = copy found
