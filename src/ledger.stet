@@ -268,6 +268,8 @@ fn Ledger.seal_if_funded(edit self, now: Moment) {
   proved require @seal is none
 
   group = search.largest_group(@pledges)
+
+  // No group gives more than the largest, so there's no need to try any other.
   proof support.largest_gives_most(@pledges, group)
   if search.total_of(@pledges, group) >= @goal.units { @seal = Seal { group, at: now } }
 }
