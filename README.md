@@ -45,8 +45,8 @@ no fixed list of members, so one person could pledge under both.
 If `status` shows a name with a curly apostrophe, an earlier version saved it. To change that pledge,
 first withdraw it, typed with that very apostrophe, and then pledge again. Until then, a new pledge under
 that name is refused, and it has no figure. If `status` shows both spellings, they count as two pledges,
-and `fill` is refused until the curly one is withdrawn. A condition that names the curly
-spelling isn't met by the new pledge, so its owner has to state it again.
+and `fill` is refused until the curly one is withdrawn. A condition that names the curly spelling isn't met
+by the new pledge, so its owner has to state it again.
 
 | Exit code | Meaning |
 |-|-|
@@ -106,14 +106,24 @@ the calls that write a file or print.
   less new money than a newcomer, the least first and then by name. It misses none, provided that an open
   project isn't funded already, which no command leaves so.
 - A `fill` that succeeds leaves this account's pledge sealed, within the limit and on the conditions that
-  it had. Before the seal, it succeeds exactly if the name is free or this account's, and has a figure
-  within the limit, and then it pledges just that figure. After the seal, it succeeds exactly if this
-  account's pledge is sealed within the limit.
+  it had. Before the seal, it succeeds exactly if the name is free or this account's, has no pledge under
+  an old spelling, and has a figure within the limit. Then it pledges just that figure, and the seal binds
+  no old spelling of that name. After the seal, it succeeds exactly if this account's pledge is sealed
+  within the limit.
+
+**Correcting the goal**
+- `goal` gives the project the amount that was given, and leaves the title and every pledge as it read
+  them, with their conditions and accounts. The ledger refuses it exactly if the project is sealed with
+  another goal.
+- It seals the largest group exactly if that funds the new goal. So raising or repeating the goal seals
+  nothing, unless the open project was funded already, which no command leaves so.
+- It exits with 0 or 4 only if a ledger with that goal was saved or was already there, or for a short call
+  for help (below). Its one line says rightly whether the project is sealed.
 
 **What's saved**
 - Nothing is sealed twice. A command saves the ledger once at most, after taking both locks, and only
   where it has just found no ledger or has read one that isn't sealed. `open` never saves over a ledger.
-  A ledger that's saved is either a new project or the result of one request.
+  A ledger that's saved is either a new project or the result of one request or one correction of the goal.
 - A project starts only if the folder was listed after the locks were taken, and had nothing named
   `notice-*.txt`. `open` is refused for notices only if there are some and there's no ledger, and then it
   has written neither a ledger nor a notice.
@@ -139,15 +149,17 @@ the calls that write a file or print.
 - That the locks are held to the end and keep commands apart, and that what was reported survives kills,
   power cuts and disk errors. So "a successful withdrawal is never counted" is proved of one command, and
   tested across several: on a simulated machine, and with real processes that race and are killed.
-  So is "`fill` seals the project or changes nothing".
+  So are "`fill` seals the project or changes nothing", "correcting the goal loses no pledge" and "every
+  later command goes by a corrected goal".
 - That `gap` lets go of the locks before it works out the figures.
 - That a command works at all when the disk does. The proofs would let it fail with exit code 3.
 - Turning the typed words into options, names and amounts, and writing an amount in digits. So it's only
   tested that the apostrophes make one member, with every Unicode character and with drawn spellings.
 - That a ledger which an earlier version saved still opens, and telling which names are old spellings.
 - The rest of the wording: the list of a pledge's conditions, what a pledge is waiting for, the total of
-  an open project, a notice's date and totals, and the message of a refusal. Drawn runs of commands
-  compare the output and the notices with a plain model that tries every possible group.
+  an open project, the goal in the first line, a notice's date and totals, and the message of a refusal.
+  Drawn runs of commands compare the output and the notices with a plain model that tries every possible
+  group.
 - That the search is quick. A command takes 0.1 to 0.3 s with 100,000 pledges in one chain. The one that
   seals also waits for the disk once for each notice.
 - That `gap` is quick. It takes about 0.1 s with 1,000 pledges. It makes a search for each name from which
