@@ -75,21 +75,28 @@ not to replace the ledger by hand.
 Each proof is about one run of one command. It starts from the options as they were read, and ends at
 the calls that write a file or print.
 
+A *request* is a `pledge`, `change`, `withdraw` or `fill`, and its *receipt* is what it prints. A group
+*supports itself* if it meets all of its members' conditions. An *old spelling* is a name that an earlier
+version saved with a curly apostrophe. The rules treat it as a separate member. So someone with pledges
+under both spellings can withdraw one and still be bound by the other, and a receipt shows only one.
+
 **From the command to the ledger**
 - A pledge from `pledge` or `change` has the amount and every condition that its options give, and no
   others. It's unconditional only if it says so. An `--if NAME=AMOUNT` whose amount can't be read never
   becomes a plain `--if NAME`.
 - The request that's applied is the one that was given, for the account that ran the command. A project
   starts with the goal that was given, and with no pledges.
-- A withdrawal is applied to the old spelling of its name exactly if the ledger has a pledge under that.
-  Every other request is applied to the name itself. The receipt is about the one that was used.
+- A withdrawal goes to the old spelling that was typed, if that has a pledge. Otherwise, a request goes to
+  the plain name. The receipt is about the one that was used.
 
 **Who is sealed**
 - Every condition of every sealed pledge is met by the sealed group itself, and that group funds the
   project. This is also checked each time that the ledger is read.
 - The sealed group includes everyone who is in any group that supports itself, so people who depend
-  only on each other are in. A change leaves the project open only if no such group could fund it.
-  The search for that group always ends.
+  only on each other are in. The search for that group always ends.
+- A request or a `goal` that succeeds leaves the project open only if no such group could fund it.
+  Two rules below assume that no hand edit has broken this: `gap` misses no name, and raising or repeating
+  the goal seals nothing.
 - A withdrawal that isn't refused leaves the pledge out of the ledger, or out of its seal if it has one.
 - Until the seal, the ledger accepts a pledge under a free name, and a change or a withdrawal from the
   account that made the pledge, unless the new pledge names its own member. `pledge` never replaces a
@@ -99,24 +106,24 @@ the calls that write a file or print.
 
 **Figures, `gap` and `fill`**
 - A figure is exact. A pledge of that amount, on the name's present conditions, seals the project with that
-  name in it, and no smaller one does. A name has no figure only if no amount would do, or if it's an old
-  spelling or has its pledge only under one. Every newcomer has the same figure, and there always is one.
-  Working out a figure always ends.
-- `gap` saves no ledger, and prints those figures for the ledger that it read. It lists only names that need
-  less new money than a newcomer, the least first and then by name. It misses none, provided that an open
-  project isn't funded already, which no command leaves so.
+  name in it, and no smaller one does. Working out a figure always ends.
+- A name has a figure whenever some amount would do, unless it's ruled out for an old spelling. Which
+  names are ruled out is only tested. Some amount always does for a newcomer, and it's the same for all.
+- `gap` saves no ledger, and any figure that it prints is right for the ledger that it read. Its list has
+  just the names whose figures need less new money than a newcomer's, the least first and then by name.
 - A `fill` that succeeds leaves this account's pledge sealed, within the limit and on the conditions that
-  it had. Before the seal, it succeeds exactly if the name is free or this account's, has no pledge under
-  an old spelling, and has a figure within the limit. Then it pledges just that figure, and the seal binds
-  no old spelling of that name. After the seal, it succeeds exactly if this account's pledge is sealed
-  within the limit.
+  it had.
+- Before the seal, `fill` succeeds exactly if the name is free or this account's, has no pledge under an
+  old spelling, and has a figure within the limit. Then it pledges just that figure, and the seal binds no
+  old spelling of that name.
+- After the seal, `fill` succeeds exactly if this account's pledge under the plain name is sealed within
+  the limit.
 
 **Correcting the goal**
 - `goal` gives the project the amount that was given, and leaves the title and every pledge as it read
-  them, with their conditions and accounts. The ledger refuses it exactly if the project is sealed with
-  another goal.
-- It seals the largest group exactly if that funds the new goal. So raising or repeating the goal seals
-  nothing, unless the open project was funded already, which no command leaves so.
+  them, with their conditions and accounts. It's too late exactly if the project is sealed with another
+  goal.
+- It seals the largest group exactly if that funds the new goal. Raising or repeating the goal seals nothing.
 - It exits with 0 or 4 only if a ledger with that goal was saved or was already there, or for a short call
   for help (below). Its one line says rightly whether the project is sealed.
 
@@ -132,10 +139,10 @@ the calls that write a file or print.
   before it's renamed into place, and a save of the ledger succeeds only once the folder is synced too.
 
 **What people are told**
-- `pledge`, `change`, `withdraw` and `fill` exit with 0 or 4 only if the request wasn't refused, and the
-  ledger that results was saved or was already there. A command line that can't be read, or that asks for
-  help, exits with 2. The one exception is a call for help that's too short to hold a request as well: three
-  words at most, such as `well pledge --help`. A command that exits with 1 or 2 hasn't saved the ledger.
+- A request exits with 0 or 4 only if it wasn't refused, and its result was saved or was already there.
+  A command that exits with 1 or 2 hasn't saved the ledger.
+- A command line that can't be read, or that asks for help, exits with 2. But a call for help of three words
+  at most, such as `well pledge --help`, may exit with 0, since it's too short to hold a request as well.
 - Notices are written only for a sealed ledger that was just saved or read. Each goes in its member's
   own file, and ends with what they owe: their amount if they're in the seal, and otherwise nothing.
   A command that shows a sealed project, or refuses a request to one, has written or checked the notice
@@ -152,10 +159,13 @@ the calls that write a file or print.
   So are "`fill` seals the project or changes nothing", "correcting the goal loses no pledge" and "every
   later command goes by a corrected goal".
 - That `gap` lets go of the locks before it works out the figures.
-- That a command works at all when the disk does. The proofs would let it fail with exit code 3.
+- That a command works at all when the disk does. The proofs would let it fail with exit code 3. They would
+  also let `open`, `status` and `gap` exit with 0 having done nothing, so it's only tested that an `open`
+  that succeeds has started the project.
 - Turning the typed words into options, names and amounts, and writing an amount in digits. So it's only
   tested that the apostrophes make one member, with every Unicode character and with drawn spellings.
 - That a ledger which an earlier version saved still opens, and telling which names are old spellings.
+- That a name is ruled out of having a figure only if it's an old spelling, or has its pledge only under one.
 - The rest of the wording: the list of a pledge's conditions, what a pledge is waiting for, the total of
   an open project, the goal in the first line, a notice's date and totals, and the message of a refusal.
   Drawn runs of commands compare the output and the notices with a plain model that tries every possible
