@@ -996,3 +996,19 @@ test "whatever fails in a race, a corrected goal lasts and no pledge is lost" wi
     if outcomes[2].exit_code == 0 { expect status.contains(adjoa) }
   })
 }
+
+test "a mistyped goal binds nobody" with scenarios {
+  saved = `{"title":"Well","goal":1000,"pledges":{`
+    + `"ama":{"amount":400,"conditions":[],"account":0},`
+    + `"yaw":{"amount":900,"conditions":[{"gives":["abena",null]}],"account":0}}}`
+  with_folder(() => {
+    write_file("well/ledger.json", saved)
+    expect_refusal(
+      "goal {each(120, 400)}",
+      "the new goal would seal the project, with 400.00 binding. If you mean that, add --seal",
+    )
+    expect read_file("well/ledger.json") == saved and notice("ama") is none
+    expect iwill("goal 1200") == "Well: open, with 400.00 of 1,200.00 supported\n"
+    expect iwill("goal 400 --seal") == "Well: sealed, with 400.00 of 400.00 binding\n"
+  })
+}
