@@ -16,7 +16,7 @@ pub type Command =
   | status                                            // show who is in, and what the rest wait for
   | gap(name: Member?)                                // show who could seal it, and with how much
   | fill(name: Member, Fill)                          // give whatever it takes to seal it now
-  | goal(amount: TypedAmount)                         // correct the goal, which may seal it
+  | goal(amount: TypedAmount, Correction)             // correct the goal
 
 pub data Open {
   goal: TypedAmount,  // what the project costs
@@ -24,6 +24,10 @@ pub data Open {
 
 pub data Fill {
   limit: TypedAmount,  // the most that you'll owe in all
+}
+
+pub data Correction {
+  may_seal: Bool,  // if the new goal is already funded, seal the project for good
 }
 
 // A pledge can become binding at once, so one with no conditions has to say that it means it.
@@ -39,6 +43,7 @@ pub Options is cli.Cli { folder as "FOLDER", command as "COMMAND" }
 pub Command is cli.Cli
 Open is cli.Cli { goal as "--goal AMOUNT" }
 Fill is cli.Cli { limit as "--up-to AMOUNT" }
+Correction is cli.Cli { may_seal as "--seal" }
 Terms is cli.Cli { givers as "--if NAME[=AMOUNT]", total as "--if-total AMOUNT" }
 
 // Only `withdraw` looks at the old spelling.

@@ -43,7 +43,7 @@ fn Place.amount_read(self, typed: Str) -> Text? {
   command = cli.parse<Command>("iwill", line.words().list()) catch _ { return none }
   if command is :open(_, open) { return "{open.goal}" }
   if command is :fill(_, fill) { return "{fill.limit}" }
-  if command is :goal(goal) { return "{goal}" }
+  if command is :goal(goal, _) { return "{goal}" }
   :pledge(_, amount, terms) | :change(_, amount, terms) = command else panic("it has an amount")
   if terms.total is some(least) { return "{least}" }
   if terms.givers is [giver] { return "{try giver.at_least}" }

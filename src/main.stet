@@ -98,8 +98,17 @@ spec fn asks_for(command: Command, name: Name, request: Request, old_spelling: N
 // A goal is corrected only to the amount that was typed.
 claim before shared_folder.correct_goal(_, goal) {
   any cli.read<Options>(_, _, _, _, _) returned options {
-    options.command is :goal(typed) and goal == typed.amount
+    options.command is :goal(typed, _) and goal == typed.amount
   }
+}
+
+// A new goal binds nobody unless --seal was typed, whichever command saves it.
+claim before shared_folder.Turn.save(_, saved) {
+  saved.seal is none
+    or (last shared_folder.Turn.load returned was and was.goal == saved.goal)
+    or any cli.read<Options>(_, _, _, _, _) returned options {
+      options.command is :goal(_, correction) and correction.may_seal
+    }
 }
 
 table Exit      | code: u8 {
@@ -247,7 +256,7 @@ fn run(path: Path, command: Command) -> u8 {
     :status => show(shared_folder.look(path))
     :gap(member) => show_gap(shared_folder.look(path), member?.name)
     :fill(member, fill) => ask(path, member.name, :fill(fill.limit.amount, account))
-    :goal(typed) => correct_goal(path, typed.amount)
+    :goal(typed, _) => correct_goal(path, typed.amount)
   }
 }
 
@@ -282,14 +291,14 @@ fn main() -> u8 {
 
   // A member's request is reported as done only if it was made, and wasn't refused.
   claim every cli.read<Options>(_, _, _, _, _) returned options {
-    options.command is :open(_, _) | :status | :gap(_) | :goal(_)
+    options.command is :open(_, _) | :status | :gap(_) | :goal(_, _)
       or (result == 0 or result == 4)
         == any shared_folder.ask(_, _, _, _) returned answer { answer.outcome.refusal is none }
   }
 
   // So is a correction of the goal.
   claim every cli.read<Options>(_, _, _, _, _) returned options {
-    options.command is not :goal(_)
+    options.command is not :goal(_, _)
       or (result == 0 or result == 4)
         == any shared_folder.correct_goal(_, _) returned outcome { outcome.refusal is none }
   }

@@ -5,7 +5,7 @@ import tasks
 import unix { FakeProcess, ProcessControl }
 import server/scenarios { CommandResult, check_all_or_nothing, check_concurrent }
 import server/scenarios { move_clock, power_loss, read_file, remove_file, run_command, write_file }
-import ./arguments { Member, Open, Terms, TypedAmount }
+import ./arguments { Correction, Member, Open, Terms, TypedAmount }
 import ./model { Person, Project, Step, Target }
 import ./wording
 
@@ -254,7 +254,7 @@ test "help by itself succeeds" with scenarios {
   with_folder(() => {
     expect run_command("--help").exit_code == 0
     expect iwill(each("pledge --help", "help pledge")).contains("--if-total AMOUNT")
-    expect iwill("goal --help").contains("goal AMOUNT")
+    expect iwill("goal --help").contains("goal [options] AMOUNT")
   })
 }
 
@@ -478,7 +478,7 @@ test "another account can correct the goal, and a pledge stays with the account 
 
   Process.own_user = 1001
   Fs.user = 1001
-  expect run("well", :goal(TypedAmount { amount: 120 })) == 0
+  expect run("well", :goal(TypedAmount { amount: 120 }, Correction { may_seal: false })) == 0
   expect run("well", :open("Well", Open { goal: TypedAmount { amount: 120 } })) == 0
   expect run("well", :withdraw(ama)) == 1
 }
