@@ -1,10 +1,7 @@
 # Notes
 
 ## Open questions
-- **Should `goal` ask for confirmation when the new goal is already funded?** The ticket says that the goal
-  is all that it changes, but rule 3 says that a group that funds the project is sealed at once. The rule
-  wins, so such a `goal` seals. That can't be undone, so typing 120 for 1200 binds everyone who is
-  supported, if they give 120 between them. Any account that can write to the folder can do that.
+None.
 
 ## Rules that must always hold
 1. If my pledge is sealed, every condition that I set is met by the people sealed with me.
@@ -23,6 +20,7 @@
     command. It never binds me for more than my limit, or drops my conditions.
 12. Correcting the goal never loses or alters a pledge, whoever else is running a command.
 13. Once I'm told that the goal is corrected, every later command goes by it, even if the power fails.
+14. A new goal binds nobody unless `--seal` was given.
 
 ## Other rules
 - A folder holds one project, and its seal closes it. Pledges that were set aside at that moment are
@@ -71,8 +69,10 @@
 - A project's title can't be changed. Until the seal, any account that can write to the folder may raise
   or lower its goal with `goal`, which prints the first line of `status`. An `--if-total` doesn't follow
   the goal, and `open` goes by the new one. The ledger keeps neither the old goal nor who changed it.
-- If the largest group funds the new goal, `goal` seals it in the same step, and writes the notices.
-- Giving the goal that the project already has always succeeds. After the seal, any other is too late.
+- If the largest group funds the new goal, `goal --seal` seals it in the same step, and writes the notices.
+  Otherwise `--seal` makes no difference.
+- Giving the goal that the project already has succeeds, with or without `--seal`. After the seal, any
+  other is too late.
 - `open` needs a folder that exists, and refuses one with the sticky bit, such as /tmp.
 - A command waits for the locks for as long as another holds them. `status` and `gap` take them too, so
   they don't work on a read-only disk.

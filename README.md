@@ -26,9 +26,9 @@ A pledge may have any number of `--if` conditions and one `--if-total`, and all 
 `change` replaces the conditions along with the amount, so state them again.
 
 Until the seal, anyone who can write to the folder can raise or lower the goal with `goal`. The pledges
-stay as they are, and an `--if-total` doesn't follow the goal. **If what's supported already reaches the new
-goal, the project is sealed at once, for good,** so check the amount against `status` first. A `goal` that
-was interrupted can be run again.
+stay as they are, and an `--if-total` doesn't follow the goal. If what's supported already reaches the new
+goal, `goal` is refused, and says how much would be binding. **Add `--seal` to seal the project at that goal,
+for good.** A `goal` that was interrupted can be run again.
 
 A name's *figure* is the least amount at which its pledge would seal the project, with its conditions and
 every other pledge as they are. `gap` shows the figure of a newcomer, who is in no pledge or condition, and

@@ -2,7 +2,7 @@
 // project.
 import json { Json }
 import ./figures
-import ./money { Amount }
+import ./money { Amount, Total }
 import ./names { Name }
 import ./pledges { Group, Pledge, Pledges, any_old_spelling, only_old_spelling }
 import ./search
@@ -66,6 +66,7 @@ pub type Refusal =
   | sealed
   | closed
   | goal_sealed
+  | goal_would_seal(binding: Total)
 
 // These words follow the member's name, or "the new goal".
 pub fn Refusal.message(self) -> Text {
@@ -81,6 +82,9 @@ pub fn Refusal.message(self) -> Text {
     :sealed => "is too late: the pledge is sealed, and binding"
     :closed => "is too late: the project was funded and sealed without this pledge"
     :goal_sealed => "is too late: the project is funded and sealed"
+    :goal_would_seal(binding) =>
+      "would seal the project, with {money.show_total(binding)} binding. "
+        + "If you mean that, add --seal"
   }
 }
 
@@ -225,14 +229,25 @@ pub fn Ledger.apply(edit self, name: Name, request: Request, now: Moment) {
     support.pledging(old @pledges, @pledges, @goal, name, @pledges[name].amount.units)
   }
 
-  @seal_if_funded(now)
+  @seal = seal_if_funded(@pledges, @goal, now)
 }
 
-// Replaces the goal, or fails with a Refusal. The pledges may already fund a lower one, and then
-// they're sealed, as after any other change.
-pub fn Ledger.correct_goal(edit self, goal: Amount, now: Moment) {
-  // It's refused only if it would change the goal of a sealed project.
-  claim fails == ((old @seal) is not none and goal != old @goal)
+// Replaces the goal, or fails with a Refusal. The pledges may already fund a lower one. A funded
+// project can't stay open, so then the goal is refused unless it may seal them.
+pub fn Ledger.correct_goal(edit self, goal: Amount, may_seal: Bool, now: Moment) {
+  // Only a new goal is refused, and only if it's too late or would seal without being meant to.
+  claim fails
+    == (goal != old @goal
+      and ((old @seal) is not none or (not may_seal and not nobody_can_fund(old @pledges, goal))))
+  claim (fails Refusal.goal_sealed) == (fails and (old @seal) is not none)
+  claim if fails Refusal.goal_would_seal(binding) {
+    any group: Group {
+      supports_itself(@pledges, group)
+        and leaves_nobody_out(@pledges, group)
+        and given(@pledges, group) == binding
+    }
+  }
+
   claim if fails { identical(self, old self) } else { @goal == goal }
 
   // No pledge is lost or altered, so an `--if-total` doesn't follow the goal.
@@ -240,7 +255,7 @@ pub fn Ledger.correct_goal(edit self, goal: Amount, now: Moment) {
 
   // Nobody is bound by a group that falls short of the new goal, and no group that funds it is left
   // waiting.
-  claim if (old @seal) is none {
+  claim if succeeds and (old @seal) is none {
     if @seal is some(seal) {
       supports_itself(@pledges, seal.group)
         and leaves_nobody_out(@pledges, seal.group)
@@ -260,18 +275,21 @@ pub fn Ledger.correct_goal(edit self, goal: Amount, now: Moment) {
     return
   }
 
+  seal = seal_if_funded(@pledges, goal, now)
+  if seal is some(due) and goal != @goal and not may_seal {
+    fail Refusal.goal_would_seal(search.total_of(@pledges, due.group))
+  }
+
   @goal = goal
-  @seal_if_funded(now)
+  @seal = seal
 }
 
-fn Ledger.seal_if_funded(edit self, now: Moment) {
-  proved require @seal is none
-
-  group = search.largest_group(@pledges)
+fn seal_if_funded(pledges: Pledges, goal: Amount, now: Moment) -> Seal? {
+  group = search.largest_group(pledges)
 
   // No group gives more than the largest, so there's no need to try any other.
-  proof support.largest_gives_most(@pledges, group)
-  if search.total_of(@pledges, group) >= @goal.units { @seal = Seal { group, at: now } }
+  proof support.largest_gives_most(pledges, group)
+  if search.total_of(pledges, group) >= goal.units { Seal { group, at: now } } else { none }
 }
 
 fn Ledger.refusal(self, name: Name, request: Request) -> Refusal? {

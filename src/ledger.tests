@@ -95,7 +95,9 @@ test "after the seal, fill succeeds only for this account's pledge, sealed withi
   expect ledger == funded()
 }
 
-fn Ledger.correct(edit self, goal: Amount) { @correct_goal(goal, Moment.epoch()) }
+fn Ledger.correct(edit self, goal: Amount, may_seal: Bool = false) {
+  @correct_goal(goal, may_seal, Moment.epoch())
+}
 
 test "a new goal leaves the pledges alone, even a target that was equal to the old one" {
   var ledger = Ledger.new("Well", 100)
@@ -103,19 +105,30 @@ test "a new goal leaves the pledges alone, even a target that was equal to the o
   ledger.ask("kofi", :add(Pledge { ..offer(30, [:total(100)]), account: 7 }))
   before = copy ledger
   goal = each<Amount>(60.01, 90, 100, 100.01, Amount.units(Int.max_value()))
-  ledger.correct(goal)
+  ledger.correct(goal, may_seal: each(false, true))
   expect ledger == Ledger { ..before, goal }
 }
 
-test "a goal that the pledges already fund seals the whole of the largest group" {
+test "a goal that the pledges already fund seals the whole of the largest group, if it may" {
   var ledger = Ledger.new("Well", 1000)
   for name, pledge in funded().pledges { ledger.ask(name, :add(pledge)) }
   ledger.correct(100.01)
   expect ledger.seal is none
 
   goal = each<Amount>(100, 0.01)
-  ledger.correct(goal)
+  before = copy ledger
+  expect ledger.correct(goal) fails :goal_would_seal(10_000)
+  expect ledger == before
+  ledger.correct(goal, may_seal: true)
   expect ledger == Ledger { ..funded(), goal }
+}
+
+// Only a hand edit can leave a funded project open.
+test "repeating the goal never needs leave to seal, and even a higher one does" {
+  var ledger = Ledger { ..funded(), goal: 90, seal: none }
+  expect ledger.correct(100) fails :goal_would_seal(10_000)
+  ledger.correct(90)
+  expect ledger == Ledger { ..funded(), goal: 90 }
 }
 
 test "a project that nobody supports stays open, however low its goal" {
@@ -126,8 +139,9 @@ test "a project that nobody supports stays open, however low its goal" {
 
 test "after the seal, only the goal that the project has is accepted" {
   var ledger = funded()
-  ledger.correct_goal(100, Moment.epoch() + 24h)
-  expect ledger.correct(each<Amount>(99.99, 100.01)) fails :goal_sealed
+  may_seal = each(false, true)
+  ledger.correct_goal(100, may_seal, Moment.epoch() + 24h)
+  expect ledger.correct(each<Amount>(99.99, 100.01), may_seal) fails :goal_sealed
   expect ledger == funded()
 }
 
@@ -138,7 +152,7 @@ fn Ledger.act(edit self, action: Action) {
     :change(changed) => @ask(changed.person.member(), :change(changed.pledge(account)))
     :withdraw(person) => @ask(person.member(), :withdraw(account))
     :fill(person, limit) => @ask(person.member(), :fill(model.whole(limit), account))
-    :goal(goal) => @correct(model.whole(goal))
+    :goal(goal, may_seal) => @correct(model.whole(goal), may_seal)
   }
 }
 

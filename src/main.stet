@@ -95,10 +95,12 @@ spec fn asks_for(command: Command, name: Name, request: Request, old_spelling: N
   }
 }
 
-// A goal is corrected only to the amount that was typed.
-claim before shared_folder.correct_goal(_, goal) {
+// A goal is corrected only to the amount that was typed, and may seal just if --seal was.
+claim before shared_folder.correct_goal(_, goal, may_seal) {
   any cli.read<Options>(_, _, _, _, _) returned options {
-    options.command is :goal(typed, _) and goal == typed.amount
+    options.command is :goal(typed, correction)
+      and goal == typed.amount
+      and may_seal == correction.may_seal
   }
 }
 
@@ -203,9 +205,9 @@ fn ask(path: Path, name: Name, request: Request, old_spelling: Name? = none) -> 
   check_notices(outcome)
 }
 
-fn correct_goal(path: Path, goal: Amount) -> u8 {
+fn correct_goal(path: Path, goal: Amount, may_seal: Bool) -> u8 {
   claim if succeeds {
-    any shared_folder.correct_goal(_, asked) returned outcome {
+    any shared_folder.correct_goal(_, asked, _) returned outcome {
       asked == goal and result == promised_code(outcome)
     }
   }
@@ -218,7 +220,7 @@ fn correct_goal(path: Path, goal: Amount) -> u8 {
       and is_report(text, outcome.ledger, [])
   }
 
-  outcome = shared_folder.correct_goal(path, goal)
+  outcome = shared_folder.correct_goal(path, goal, may_seal)
   if outcome.refusal is some(reason) {
     _ = check_notices(outcome)
     return complain(:refused, "the new goal {reason.message()}")
@@ -256,7 +258,7 @@ fn run(path: Path, command: Command) -> u8 {
     :status => show(shared_folder.look(path))
     :gap(member) => show_gap(shared_folder.look(path), member?.name)
     :fill(member, fill) => ask(path, member.name, :fill(fill.limit.amount, account))
-    :goal(typed, _) => correct_goal(path, typed.amount)
+    :goal(typed, correction) => correct_goal(path, typed.amount, correction.may_seal)
   }
 }
 
@@ -300,7 +302,7 @@ fn main() -> u8 {
   claim every cli.read<Options>(_, _, _, _, _) returned options {
     options.command is not :goal(_, _)
       or (result == 0 or result == 4)
-        == any shared_folder.correct_goal(_, _) returned outcome { outcome.refusal is none }
+        == any shared_folder.correct_goal(_, _, _) returned outcome { outcome.refusal is none }
   }
 
   // A notice that couldn't be written is always reported, even after a refusal.

@@ -930,7 +930,7 @@ test "a goal that's lowered to what's supported seals the project, with notices"
     expect notice("esi") is none
 
     goal = each("250.50", "0.01")
-    expect iwill("goal {goal}") == "Well: sealed, with 250.50 of {goal} binding\n"
+    expect iwill("goal {goal} --seal") == "Well: sealed, with 250.50 of {goal} binding\n"
     expect notice(each("ama", "yaw")) is some(text) and text.ends_with("You owe nothing.\n")
     expect notice("esi") == """
       To esi
@@ -949,7 +949,7 @@ test "a goal that's lowered to what's supported seals the project, with notices"
 test "goal reports a notice that it couldn't write, even when it's refused" with scenarios {
   with_pledges(() => {
     write_file("well/notice-ama.txt/in-the-way", "")
-    outcome = run_command("well goal 250")
+    outcome = run_command("well goal 250 --seal")
     expect outcome.exit_code == 4 and outcome.stderr.contains("notice-ama.txt")
     expect outcome.stdout == "Well: sealed, with 250.50 of 250.00 binding\n"
     expect run_command("well goal 1000")
@@ -958,7 +958,7 @@ test "goal reports a notice that it couldn't write, even when it's refused" with
 }
 
 // The first keeps `sealing_pledge` from funding the project, and the second seals Esi alone.
-const corrections: List<Text> = ["well goal 1200", "well goal 250"]
+const corrections: List<Text> = ["well goal 1200", "well goal 250 --seal"]
 
 test "goal and another command at once act as if one ran after the other" with scenarios {
   correction = each(corrections)
@@ -971,6 +971,12 @@ test "goal and another command at once act as if one ran after the other" with s
     "well open Well --goal 1000",
   )
   with_pledges(() => check_concurrent(correction, rival, reads: ["well status"]))
+}
+
+test "whether a goal needs --seal is settled in its own turn" with scenarios {
+  (goal, pledge) = ("well goal 300", "well pledge adjoa 50 --unconditional")
+  (first, second) = each((goal, pledge), (pledge, goal))
+  with_pledges(() => check_concurrent(first, second, reads: ["well status"]))
 }
 
 test "whatever fails, a new goal and its seal happen together or not at all" with scenarios {

@@ -29,7 +29,7 @@ pub type Step =
   | change(Offer)
   | withdraw(Person)
   | fill(Person, limit: Small)
-  | goal(Target)
+  | goal(Target, may_seal: Bool)
 
 pub data Action { step: Step, actor: Actor }
 pub type Actor = Int where 0 <= it <= 3
@@ -52,7 +52,7 @@ pub fn Step.member(self) -> Name? {
   match self {
     :add(offer) | :change(offer) => offer.person.member()
     :withdraw(person) | :fill(person, _) => person.member()
-    :goal(_) => none
+    :goal(_, _) => none
   }
 }
 
@@ -120,7 +120,7 @@ pub fn Project.take_step(edit self, step: Step, account: Int) -> Refusal? {
       if amount > whole(limit) { return :over_limit(amount) }
       @pledges[name] = offered(@pledges, name, amount, account)
     }
-    :goal(goal) => @goal = goal
+    :goal(goal, _) => @goal = goal
   }
 
   best = best_group(@pledges)
@@ -129,8 +129,11 @@ pub fn Project.take_step(edit self, step: Step, account: Int) -> Refusal? {
 }
 
 fn Project.refusal(self, step: Step, account: Int) -> Refusal? {
-  if step is :goal(goal) {
-    return if @sealed is none or goal == @goal { none } else { :goal_sealed }
+  if step is :goal(goal, may_seal) {
+    if goal == @goal { return none }
+    if @sealed is not none { return :goal_sealed }
+    supported = cents_from(@pledges, best_group(@pledges).keys())
+    return if may_seal or supported < goal * 100 { none } else { :goal_would_seal(supported) }
   }
 
   name = step.member() else panic("every other step is about a member")

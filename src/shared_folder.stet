@@ -313,18 +313,19 @@ pub fn ask(path: Path, name: Name, request: Request, old_spelling: Name?) -> Ans
 
 // Replaces the project's goal. As in `ask`, every pledge stays locked from the read to the save,
 // and any seal is saved in the same step.
-pub fn correct_goal(path: Path, goal: Amount) -> Outcome {
+pub fn correct_goal(path: Path, goal: Amount, may_seal: Bool) -> Outcome {
   // This very goal is given, once, to the ledger that was read. What's saved and reported is the
   // result, so all that `Ledger.correct_goal` claims is true of the folder's ledger.
-  claim before Ledger.correct_goal(start, asked, _) {
+  claim before Ledger.correct_goal(start, asked, allowed, _) {
     Ledger.correct_goal never called
       and asked == goal
+      and allowed == may_seal
       and last Turn.load returned was
       and identical(was, start)
   }
 
   claim before Turn.save(_, saved) {
-    any Ledger.correct_goal(corrected, _, _) returned _ { identical(corrected, saved) }
+    any Ledger.correct_goal(corrected, _, _, _) returned _ { identical(corrected, saved) }
   }
 
   claim if succeeds {
@@ -333,9 +334,9 @@ pub fn correct_goal(path: Path, goal: Amount) -> Outcome {
 
   claim if succeeds {
     if result.refusal is some(reason) {
-      Turn.save never called and any Ledger.correct_goal(_, _, _) failed why { why == reason }
+      Turn.save never called and any Ledger.correct_goal(_, _, _, _) failed why { why == reason }
     } else {
-      any Ledger.correct_goal(corrected, _, _) returned _ { identical(corrected, result.ledger) }
+      any Ledger.correct_goal(corrected, _, _, _) returned _ { identical(corrected, result.ledger) }
     }
   }
 
@@ -354,7 +355,10 @@ pub fn correct_goal(path: Path, goal: Amount) -> Outcome {
   turn = enter(path)
   found = turn.load()
   var ledger = copy found
-  ledger.correct_goal(goal, Clock.now()) catch reason { return turn.finish(found, reason) }
+  ledger.correct_goal(goal, may_seal, Clock.now()) catch reason {
+    return turn.finish(found, reason)
+  }
+
   if ledger != found { turn.save(ledger) }
   turn.finish(ledger)
 }

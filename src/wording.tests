@@ -24,7 +24,7 @@ pub fn typed(step: Step) -> Text {
     :change(offer) => ("change", offer)
     :withdraw(person) => return "withdraw {spelled(person)}"
     :fill(person, limit) => return "fill {spelled(person)} --up-to {limit}"
-    :goal(goal) => return "goal {goal}"
+    :goal(goal, may_seal) => return if may_seal { "goal {goal} --seal" } else { "goal {goal}" }
   }
 
   options = offer.wishes().map(wish => match wish {

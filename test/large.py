@@ -43,6 +43,7 @@ run("ring gap", f"open, with {SEARCHED:,}.00")
 run("ring gap m7", f"open, with {SEARCHED:,}.00")
 run("ring fill m7 --up-to 5", f"m7 can seal it with {10**9 - SEARCHED + 1:,}.00", code=1)
 run(f"ring goal {SEARCHED + 1}", f"open, with {SEARCHED:,}.00")
+run("ring goal 1", f"the new goal would seal the project, with {SEARCHED:,}.00", code=1)
 
 # Each pledge that's set aside takes the total below the next one's target.
 project("stairs", 10**9, SEARCHED, lambda i: [{"total": i + 1}])
@@ -56,5 +57,5 @@ run("funded status", f"sealed, with {NOTIFIED + 1:,}.00")
 assert len(list(Path("funded").glob("notice-*"))) == NOTIFIED + 1
 
 project("cheaper", 10**9, NOTIFIED, ring(NOTIFIED))
-run(f"cheaper goal {NOTIFIED}", f"sealed, with {NOTIFIED:,}.00")
+run(f"cheaper goal {NOTIFIED} --seal", f"sealed, with {NOTIFIED:,}.00")
 assert len(list(Path("cheaper").glob("notice-*"))) == NOTIFIED

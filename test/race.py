@@ -112,7 +112,7 @@ def race_to_correct(folder):
         may_be_killed = arguments[0] == "goal" and random.random() < 0.15
         return run(folder, *arguments, kill_after=random.uniform(0, 0.02) if may_be_killed else None)
 
-    commands = [("goal", "500"), ("goal", "60")]
+    commands = [("goal", "500"), ("goal", "60", "--seal")]
     commands += [("pledge", name, "10", "--unconditional") for name in MEMBERS]
     os.mkdir(folder)
     assert run(folder, "open", "Well", "--goal", "1000") == 0
