@@ -1018,3 +1018,30 @@ test "a mistyped goal binds nobody" with scenarios {
     expect iwill("goal 400 --seal") == "Well: sealed, with 400.00 of 400.00 binding\n"
   })
 }
+
+fn replace_file(path: Str, contents: Str) {
+  remove_file(path)
+  write_file(path, contents)
+}
+
+fn older_than(file: Str) -> CommandResult {
+  CommandResult {
+    exit_code: 3,
+    stderr: "iwill: the ledger is older than the notices: {file} says that the project was funded\n",
+  }
+}
+
+test "putting back a copy of the ledger doesn't undo the seal" with scenarios {
+  with_folder(() => {
+    _ = iwill("open Well --goal 1000")
+    _ = iwill("pledge Ama 400 --unconditional")
+    backup = read_file("well/ledger.json") else panic("it was just saved")
+    _ = iwill("pledge Kofi 600 --unconditional")
+    replace_file("well/ledger.json", backup)
+    for command in ["status", "withdraw Ama", "pledge Esi 1000 --unconditional"] {
+      expect run_command("well {command}") == older_than("notice-ama.txt")
+    }
+
+    expect read_file("well/ledger.json") == backup and notice("esi") is none
+  })
+}
