@@ -1045,3 +1045,61 @@ test "putting back a copy of the ledger doesn't undo the seal" with scenarios {
     expect read_file("well/ledger.json") == backup and notice("esi") is none
   })
 }
+
+// One of each kind, including some that would be refused anyway.
+const every_command: List<Text> = [
+  "open Well --goal 1000",
+  "open Road --goal 5",
+  "pledge adjoa 1000 --unconditional",
+  "change ama 1000 --unconditional",
+  "withdraw ama",
+  "withdraw nobody",
+  "status",
+  "gap",
+  "gap ama",
+  "fill kofi --up-to 1000",
+  "goal 1200",
+  "goal 0.01 --seal",
+]
+
+// The ledger in this folder, and each notice that a test could lead to.
+fn records(folder: Str) -> List<Text?> {
+  members: List<Text> = ["adjoa", "yaw"] + Person.all.map(person => "{person.shown}")
+  [read_file("{folder}/ledger.json")] + members.map(name => read_file("{folder}/notice-{name}.txt"))
+}
+
+test "no command goes by any ledger from before the seal, while any one notice is left" (
+  goal: Target,
+  steps: Steps,
+) with scenarios {
+  with_folder(() => {
+    _ = iwill("open Well --goal {goal}")
+    var ledgers = List<Text>()
+    for command in steps.map(step => wording.typed(wording.typable(step)))
+        + ["pledge yaw 12 --unconditional", "status"] {
+      ledgers.push_unique(read_file("well/ledger.json") else panic("the project is open"))
+      _ = run_command("well {command}")
+    }
+
+    sealed = ledgers.pop() else panic("Yaw's pledge funds any of these goals")
+    notified = (Person.all.map(person => "{person.shown}") + ["yaw"]).filter(
+      name => notice(name) is not none
+    )
+    kept = sim.one_of(notified)
+    for name in notified {
+      if name != kept { remove_file("well/notice-{name}.txt") }
+    }
+
+    replace_file("well/ledger.json", sim.one_of(ledgers))
+    before = records("well")
+    for command in every_command {
+      expect run_command("well {command}") == older_than("notice-{kept}.txt")
+      expect records("well") == before
+    }
+
+    // Putting back the sealed ledger mends it.
+    replace_file("well/ledger.json", sealed)
+    expect iwill("status").starts_with("Well: sealed")
+    expect notified.all(name => notice(name) is not none)
+  })
+}
