@@ -1,7 +1,9 @@
 # Notes
 
 ## Open questions
-None.
+- **Should a `notice-*.txt` that can't be read stop an open project?** The ticket says that a poster stops
+  nothing, but such a file might be the project's own notice. Rule 15 wins, so every command exits with 3 and
+  names the file, until it's made readable, renamed or removed.
 
 ## Rules that must always hold
 1. If my pledge is sealed, every condition that I set is met by the people sealed with me.
@@ -13,7 +15,7 @@ None.
 5. No pledge is sealed twice, and what is sealed never changes.
 6. Nobody's command loses or alters my pledge.
 7. I get a notice once the project is sealed, never before, and it says what I really owe.
-8. A ledger that opened before still opens, and loses no pledge.
+8. A ledger that opened before still opens, unless rule 15 stops it, and loses no pledge.
 9. A project never starts in a folder that has another project's notices.
 10. A figure is exact: if nothing else changes, pledging it seals the project, and a cent less doesn't.
 11. `fill` either seals the project with me in it or changes no pledge, whoever else is running a
@@ -21,6 +23,8 @@ None.
 12. Correcting the goal never loses or alters a pledge, whoever else is running a command.
 13. Once I'm told that the goal is corrected, every later command goes by it, even if the power fails.
 14. A new goal binds nobody unless `--seal` was given.
+15. A project is never sealed again beside its own notices. While its ledger is open beside one, no
+    command works.
 
 ## Other rules
 - A folder holds one project, and its seal closes it. Pledges that were set aside at that moment are
@@ -76,5 +80,7 @@ None.
 - `open` needs a folder that exists, and refuses one with the sticky bit, such as /tmp.
 - A command waits for the locks for as long as another holds them. `status` and `gap` take them too, so
   they don't work on a read-only disk.
+- A project's own notice is a plain file, not a link, that's named `notice-*.txt` and whose first three lines
+  are those of a notice with exactly this title. The member, the date and the rest of the file don't matter.
 - A notice that's deleted or edited is written again by the next command, other than an `open` that's
   refused, which leaves the folder's project alone.

@@ -68,6 +68,11 @@ releases the locks if the command is killed, and the next command writes any not
 Each project needs its own folder. Where there's no ledger, `open` refuses a folder that has anything
 named `notice-*.txt`, and leaves those as they are. If it can't list the folder, it exits with 3.
 
+Putting back a copy of the ledger from before the seal doesn't reopen the project. While the ledger is open
+and a `notice-*.txt` says that a project of this title was funded, every command exits with 3 and names
+that file. Put back the sealed ledger to go on. Posters and other titles' notices stop nothing, so long as
+they can be read. **Without the notices, an old copy can't be recognized,** so keep them with the ledger.
+
 Whoever can enter the folder can read the pledges. Whoever can write to it takes part, and is trusted
 not to replace the ledger by hand.
 

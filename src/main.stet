@@ -134,6 +134,10 @@ fn explain(problem: Problem) -> u8 {
     )
     :sticky_folder => complain(:refused, "members can't share a folder that has the sticky bit")
     :damaged(e) => complain(:folder_failed, "the ledger is damaged: {e}")
+    :stale_ledger(notice) => complain(
+      :folder_failed,
+      "the ledger is older than the notices: {notice} says that the project was funded",
+    )
     :save_unconfirmed(e) =>
       complain(:folder_failed, "this may or may not have been saved, so check `status`: {e}")
   }

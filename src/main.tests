@@ -1103,3 +1103,58 @@ test "no command goes by any ledger from before the seal, while any one notice i
     expect notified.all(name => notice(name) is not none)
   })
 }
+
+fn old_notice(title: Str, name: Str) -> Text {
+  """
+    To {name}
+
+    {title} was funded on 2027-01-09 (UTC).
+    2 members will give 1,000.00 toward its goal of 1,000.00.
+
+    Your pledge was 600.00.
+    It is sealed and binding. You owe 600.00.
+
+    """
+}
+
+test "a notice counts whoever it's for, and whatever was added to it" with scenarios {
+  text = old_notice("Well", "kofi")
+  contents = each<List<u8>>(copy text.bytes, copy text.replace("\n", "\r\n").bytes, concat([
+    text,
+    "Paid: ",
+    [0xe9],
+  ]))
+  with_pledges(() => {
+    write_file("well/notice-board.txt", "Next meeting in March.\n")
+    write_file("well/notice-kofi.txt", contents)
+    expect run_command("well pledge Adjoa 600 --unconditional") == older_than("notice-kofi.txt")
+  })
+}
+
+test "other files don't stop an open project, and are left as they are" with scenarios {
+  files: List<(Text, Text)> = [
+    ("notice-board.txt", "Next meeting in March.\n"),
+    ("notice-party.txt", "To everyone\n\nWell was funded on paper (UTC).\n"),
+    ("notice-empty.txt", ""),
+    ("notice-ama.txt", old_notice("Old Well", "ama")),
+    ("notice-esi.txt", old_notice("Well 2", "Well")),
+    ("notice-old.txt/notice-ama.txt", old_notice("Well", "ama")),
+    ("notice-ama.txt.bak", old_notice("Well", "ama")),
+  ]
+  with_pledges(() => {
+    for (file, text) in files { write_file("well/{file}", text) }
+    expect iwill("withdraw Esi")
+      == "Well: open, with 0.00 of 1,000.00 supported\n  esi: withdrawn\n"
+    expect files.all(((file, text)) => read_file("well/{file}") == text)
+  })
+}
+
+test "a file that might be a notice, but can't be read, isn't passed over" with scenarios {
+  with_pledges(() => {
+    write_file("well/notice-kofi.txt", old_notice("Well", "kofi"))
+    scenarios.main_host().edit_disk(disk => disk.denied.push("well/notice-kofi.txt"))
+    outcome = run_command("well {sealing_pledge}")
+    expect outcome.exit_code == 3 and outcome.stderr.contains("notice-kofi.txt")
+    expect notice("ama") is none
+  })
+}

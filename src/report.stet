@@ -1,7 +1,7 @@
 // What the program tells people about a project.
 import time
 import ./figures
-import ./ledger { Ledger, Seal }
+import ./ledger { Ledger, Seal, Title }
 import ./money { Amount, Money, Total }
 import ./names { Name }
 import ./pledges { Condition, Group, Pledge }
@@ -170,6 +170,18 @@ fn letter(ledger: Ledger, seal: Seal, total: Total, name: Name, pledge: Pledge) 
     {verdict}
 
     """
+}
+
+// This many bytes hold a notice's first three lines, even with the longest name.
+pub fn heading_size(title: Title) -> Size { title.size + 300 }
+
+// Returns whether a file that starts with these bytes is a notice that a project of this title was
+// funded. Only the first three lines count, so a notice that has been added to is still one.
+pub fn starts_notice(start: [u8], title: Title) -> Bool {
+  text = start.utf8_lossy()
+  [address, "", news, ..] = text.lines() else return false
+  date = news.strip_prefix("{title} was funded on ")?.strip_suffix(" (UTC).") else return false
+  address.starts_with("To ") and time.Date.parse(date) is not none
 }
 
 fn summary(ledger: Ledger, members: [Name]) -> List<Text> {

@@ -3,7 +3,7 @@ import file_details
 import io
 import json
 import unix { ProcessControl }
-import ./ledger { Ledger, Refusal, Request }
+import ./ledger { Ledger, Refusal, Request, Title }
 import ./money { Amount }
 import ./names { Name }
 import ./report { Notice, says_what_is_owed }
@@ -18,6 +18,7 @@ pub type Problem =
   | old_notices
   | sticky_folder
   | damaged(json.Error)
+  | stale_ledger(notice: Text)  // The ledger is open, but this file says that it was sealed.
   | save_unconfirmed(io.Error)  // The new ledger may or may not be in place.
 
 // How a command left the project. The ledger is durable, even if some notices couldn't be written.
@@ -97,10 +98,25 @@ fn Turn.has_ledger(self) -> Bool {
   @folder.exists(ledger_file)
 }
 
-fn Turn.has_notices(self) -> Bool {
-  @folder.list_names().any(file => file.starts_with("notice-") and file.ends_with(".txt"))
+fn Turn.has_notices(self) -> Bool { @folder.list_names().any(file => is_named_like_notice(file)) }
+
+fn is_named_like_notice(file: Str) -> Bool {
+  file.starts_with("notice-") and file.ends_with(".txt")
 }
 
+// A notice is always a plain file. One that can't be read might be a notice, so that's a failure.
+fn Turn.is_notice(self, file: Str, title: Title) -> Bool {
+  opened = @folder.open(file) catch io.Error {
+    reason: :missing | :is_folder | :link | :not_file,
+    ..,
+  } {
+    return false
+  }
+
+  report.starts_notice(opened.reader(max_bytes: report.heading_size(title)).read_all(), title)
+}
+
+// Notices are written only after the seal, so an open ledger beside its own is an old copy.
 fn Turn.load(self) -> Ledger {
   claim if succeeds {
     any io.Folder.read(_, file, _) returned saved {
@@ -108,9 +124,29 @@ fn Turn.load(self) -> Ledger {
     }
   }
 
-  json.decode_saved<Ledger>(@folder.read(ledger_file)) catch json.Error(e) {
+  // It returns an open ledger only if no file that's named like a notice was found to be its own.
+  claim if succeeds and result.seal is none {
+    last io.Folder.list_names(_, "") returned files and every file in files {
+      if file.starts_with("notice-") and file.ends_with(".txt") {
+        Turn.is_notice(_, file, result.title) returned false
+      }
+    }
+  }
+
+  claim if fails Problem.stale_ledger(file) { Turn.is_notice(_, file, _) returned true }
+
+  ledger = json.decode_saved<Ledger>(@folder.read(ledger_file)) catch json.Error(e) {
     fail Problem.damaged(e)
   }
+
+  if ledger.seal is not none { return ledger }
+  for file in @folder.list_names() {
+    if is_named_like_notice(file) and @is_notice(file, ledger.title) {
+      fail Problem.stale_ledger(file)
+    }
+  }
+
+  ledger
 }
 
 fn Turn.save(self, ledger: Ledger) {

@@ -59,6 +59,13 @@ for locked in well well/ledger.lock; do
   [ "$code" = 137 ] || { echo "a withdrawal didn't wait for the lock on $locked"; exit 1; }
 done
 
+# An open project isn't stopped by a pipe, or by a poster that's huge or has an odd name.
+mkfifo well/notice-pipe.txt
+truncate -s 64G "well/$(printf 'notice-\351.txt')"
+expect_exit 0 well status
+rm well/notice-*
+cp well/ledger.json backup.json
+
 # Links that a member has planted are replaced, and not followed.
 echo private > victim
 ln -s ../victim well/notice-esi.txt
@@ -70,6 +77,11 @@ expect_text well/notice-esi.txt 'You owe 100.00.'
 expect_text 'well/notice-kofi mensah.txt' 'You owe 500.00.'
 expect_mode well/notice-esi.txt 444
 expect_exit 1 well withdraw esi
+
+# Putting back a copy of the ledger doesn't undo the seal.
+mv -f backup.json well/ledger.json
+expect_exit 3 well withdraw esi
+expect_text err 'the ledger is older than the notices'
 
 # Output that's lost doesn't undo the request, and isn't taken for a success or a refusal.
 mkdir road
