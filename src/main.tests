@@ -1158,3 +1158,23 @@ test "a file that might be a notice, but can't be read, isn't passed over" with 
     expect notice("ama") is none
   })
 }
+
+const folder_moved = "iwill: the folder has moved, so nothing was done. Try again where it is now\n"
+
+test "a withdrawal isn't reported as done in a folder that was swapped for a copy" with scenarios {
+  with_pledges(() => {
+    saved = read_file("well/ledger.json") else panic("it was just saved")
+    withdrawal = scenarios.main_host().run_function(() => {
+      _lock = io.lock("well/")
+      waiting = scenarios.start_command("well withdraw Ama")
+      expect waiting.wait_for_exit(1s) is none
+      io.rename("well", "old")
+      write_file("well/ledger.json", saved)
+      waiting
+    })
+
+    expect withdrawal.wait_for_exit(1s) == 3
+    expect withdrawal.stdout() == "" and withdrawal.stderr() == folder_moved
+    expect read_file("well/ledger.json") == saved and read_file("old/ledger.json") == saved
+  })
+}
