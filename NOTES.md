@@ -25,6 +25,7 @@
 14. A new goal binds nobody unless `--seal` was given.
 15. A project is never sealed again beside its own notices. While its ledger is open beside one, no
     command works.
+16. A command works only in the folder that its path leads to when its wait for the locks ends.
 
 ## Other rules
 - A folder holds one project, and its seal closes it. Pledges that were set aside at that moment are

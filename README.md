@@ -73,6 +73,20 @@ and a `notice-*.txt` says that a project of this title was funded, every command
 that file. Put back the sealed ledger to go on. Posters and other titles' notices stop nothing, so long as
 they can be read. **Without the notices, an old copy can't be recognized,** so keep them with the ledger.
 
+To move a project, take its lock, and move the whole folder to a name that's free:
+
+```sh
+flock well mv -T well /srv/well
+```
+
+That keeps the folder's group and permissions, if you're in that group. So does `cp -a`, but `cp -r` doesn't,
+and can shut the other members out. Leave no second copy in use, and give out the new path once the move is
+done. A link to the folder works too, so you can leave one at the old path.
+
+If a command's path leads to another folder or to none when its wait for the locks ends, it exits with 3 and
+changes nothing. **A move that's made without the lock may go unnoticed,** and a change can then be lost. A
+shell that's inside the folder moves with it, so there `.` means the old folder and not a copy.
+
 Whoever can enter the folder can read the pledges. Whoever can write to it takes part, and is trusted
 not to replace the ledger by hand.
 

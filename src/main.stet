@@ -13,7 +13,7 @@ import ./shared_folder { Answer, Outcome, Problem }
 // These rules cover every command, including any that's added later.
 
 // A command takes the locks once and doesn't let go of them, so it reads and saves in one turn.
-claim before shared_folder.take_turn(_) { shared_folder.take_turn never called }
+claim before shared_folder.take_turn(_, _) { shared_folder.take_turn never called }
 claim before shared_folder.Turn.load(_) { shared_folder.take_turn returned _ }
 claim before shared_folder.Turn.has_ledger(_) { shared_folder.take_turn returned _ }
 claim never uses io.File.unlock
@@ -133,6 +133,10 @@ fn explain(problem: Problem) -> u8 {
       "this folder has notices from an earlier project, so another folder is needed",
     )
     :sticky_folder => complain(:refused, "members can't share a folder that has the sticky bit")
+    :moved => complain(
+      :folder_failed,
+      "the folder has moved, so nothing was done. Try again where it is now",
+    )
     :damaged(e) => complain(:folder_failed, "the ledger is damaged: {e}")
     :stale_ledger(notice) => complain(
       :folder_failed,

@@ -17,6 +17,7 @@ pub type Problem =
   | other_project
   | old_notices
   | sticky_folder
+  | moved
   | damaged(json.Error)
   | stale_ledger(notice: Text)  // The ledger is open, but this file says that it was sealed.
   | save_unconfirmed(io.Error)  // The new ledger may or may not be in place.
@@ -30,11 +31,22 @@ pub data Answer { name: Name, outcome: Outcome }
 // One command's exclusive use of the folder, which lasts until this is dropped or the process dies.
 type Turn { folder: io.Folder, folder_lock: io.Lock, file_lock: io.File }
 
+// Returns whether the path still leads to this open folder. One that's a loop of links doesn't.
+fn leads_to(path: Path, folder: io.Folder) -> Bool {
+  there = io.stat(path) catch io.Error { reason: :invalid, .. } { none }
+  there is some(found) and folder.stat() is some(own) and own.is_same_file(found)
+}
+
 // Waits for the other commands to finish. The lock on the folder holds even if someone deletes the
 // lock file, and the lock on the file is the one that a network disk passes on to other machines.
-fn take_turn(take folder: io.Folder) -> Turn {
+fn take_turn(path: Path, take folder: io.Folder) -> Turn {
   claim if succeeds {
     io.Folder.lock returned _ and io.File.lock returned _ and io.Folder.sync returned _
+  }
+
+  // Once it has both locks, it finds that the path still leads to the folder.
+  claim if succeeds {
+    after io.File.lock(_, _, _) returned _ { leads_to(path, _) returned true }
   }
 
   // Both locks are exclusive, and are held before the folder is synced.
@@ -47,14 +59,18 @@ fn take_turn(take folder: io.Folder) -> Turn {
     io.Folder.open_to_write,
     io.File.lock,
     io.Folder.sync,
+    files.read,
   ]
 
   // The folder's permissions decide who takes part. One member's umask mustn't lock out the rest.
   _ = ProcessControl.umask(0)
 
+  // The folder may be moved during either wait. If it was removed, the lock file can't be opened.
   folder_lock = folder.lock()
+  if not leads_to(path, folder) { fail Problem.moved }
   file_lock = folder.open_to_write(lock_file, mode: 0o666, durable: false)
   file_lock.lock()
+  if not leads_to(path, folder) { fail Problem.moved }
 
   // The last command may have been killed before its save was durable. Nothing may be reported on
   // the strength of a ledger that a power cut could still take back.
@@ -237,7 +253,7 @@ pub fn create(path: Path, project: Ledger) -> Outcome {
   // In a sticky folder, such as /tmp, one member can't replace a ledger that another has saved.
   if (file_details.metadata_of(folder).mode & 0o1000) != 0 { fail Problem.sticky_folder }
 
-  turn = take_turn(folder)
+  turn = take_turn(path, folder)
   if not turn.has_ledger() {
     if turn.has_notices() { fail Problem.old_notices }
     turn.save(project)
@@ -253,7 +269,7 @@ pub fn create(path: Path, project: Ledger) -> Outcome {
 fn enter(path: Path) -> Turn {
   folder = io.Folder.open_to_edit(path)
   if not folder.exists(ledger_file) { fail Problem.no_project }
-  take_turn(folder)
+  take_turn(path, folder)
 }
 
 pub fn look(path: Path) -> Outcome {

@@ -59,6 +59,25 @@ for locked in well well/ledger.lock; do
   [ "$code" = 137 ] || { echo "a withdrawal didn't wait for the lock on $locked"; exit 1; }
 done
 
+# A withdrawal isn't carried out in a folder that was swapped for a copy while it waited. Once it
+# holds the folder's lock, it's waiting for the file's.
+ln -s well link
+for path in well link; do
+  exec 9< well/ledger.lock
+  flock 9
+  (exec 9<&-; expect_exit 3 "$path" withdraw esi) &
+  timeout 30 sh -c 'while flock -n well true; do sleep 0.01; done'
+  mv well old
+  cp -a old well
+  exec 9<&-
+  wait $!
+  expect_text err 'the folder has moved'
+  cmp old/ledger.json well/ledger.json
+  rm -r old
+done
+expect_exit 0 link status
+expect_text out 'esi: 100.00: supported'
+
 # An open project isn't stopped by a pipe, or by a poster that's huge or has an odd name.
 mkfifo well/notice-pipe.txt
 truncate -s 64G "well/$(printf 'notice-\351.txt')"
