@@ -597,7 +597,7 @@ test "a member who repeats a pledge that has an old spelling isn't bound twice" 
     saved = read_file("well/ledger.json")
     expect_refusal("pledge {typed} 500 --unconditional", withdraw_first("n'golo", curly))
     expect_refusal("fill {typed} --up-to 1000", withdraw_first("n'golo", curly))
-    expect_refusal("change {typed} 500 --unconditional", "n'golo has no pledge")
+    expect_refusal("change {typed} 500 --unconditional", withdraw_first("n'golo", curly))
     expect read_file("well/ledger.json") == saved
 
     _ = iwill("withdraw {curly}")
@@ -614,10 +614,23 @@ test "an old spelling may mix its apostrophes, and keeps out only its own name" 
 
     // Once it's sealed, the old pledge can't be withdrawn.
     expect iwill("pledge N’Golo 500 --unconditional").starts_with("Well: sealed")
-    expect_refusal(
-      pledge,
-      "sa'ad n'di'aye is too late: the project was funded and sealed without this pledge",
-    )
+    expect_refusal(pledge, "sa'ad n'di'aye is too late: the pledge is sealed, and binding")
+  })
+}
+
+test "a member whose pledge has an old spelling is never told that he's out" with scenarios {
+  withdraw = "withdraw " + each(`"N'Golo"`, "N‘Golo")
+  with_only_old_spelling("n’golo", () => {
+    expect_refusal(withdraw, withdraw_first("n'golo", "n’golo"))
+    expect iwill("pledge Ama 500 --unconditional").starts_with("Well: sealed")
+    for command in [
+      withdraw,
+      "pledge N’Golo 500 --unconditional",
+      "change N’Golo 100 --unconditional",
+      "fill N’Golo --up-to 500",
+    ] {
+      expect_refusal(command, "n'golo is too late: the pledge is sealed, and binding")
+    }
   })
 }
 
