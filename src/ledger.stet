@@ -95,6 +95,13 @@ pub fn Ledger.new(title: Title, goal: Amount) -> Ledger {
 // Returns whether this member's pledge is binding.
 pub fn Ledger.binds(self, name: Name) -> Bool { @seal is some(seal) and seal.group.has(name) }
 
+// This name has a pledge, under any spelling, that's binding or may yet be.
+spec fn Ledger.can_bind(self, name: Name) -> Bool {
+  any saved, _ in @pledges {
+    (saved == name or names.is_old_spelling_of(saved, name)) and (@seal is none or @binds(saved))
+  }
+}
+
 // Carries out a member's request, or fails with a Refusal. Asking for what's already so succeeds,
 // so that a command that was interrupted can be run again.
 pub fn Ledger.apply(edit self, name: Name, request: Request, now: Moment) {
@@ -201,6 +208,9 @@ pub fn Ledger.apply(edit self, name: Name, request: Request, now: Moment) {
 
   claim if fails Refusal.sealed { (old @seal) is some(seal) and seal.group.has(name) }
   claim if fails Refusal.closed { (old @seal) is some(seal) and not seal.group.has(name) }
+
+  // Nobody is told that they're out while a pledge can bind them.
+  claim if (fails Refusal.no_pledge) or (fails Refusal.closed) { not (old self).can_bind(name) }
 
   if @refusal(name, request) is some(reason) { fail reason }
   if @seal is not none { return }
