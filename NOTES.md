@@ -26,6 +26,8 @@
 15. A project is never sealed again beside its own notices. While its ledger is open beside one, no
     command works.
 16. A command works only in the folder that its path leads to when its wait for the locks ends.
+17. Whichever apostrophe I type, I'm never told "no pledge", or "sealed without this pledge", while one
+    can bind me.
 
 ## Other rules
 - A folder holds one project, and its seal closes it. Pledges that were set aside at that moment are
@@ -44,9 +46,12 @@
   conditions, the seal and notices. If it has a pledge, `withdraw` with that very spelling (case and
   spacing aside) means that pledge, and otherwise it means the plain one. Every other command, and
   `--if`, always means the plain one.
-- While a name has a pledge only under an old spelling, whichever account made it, `pledge` and `fill`
-  are refused, and say which spelling to withdraw first. After the seal, they say that it's too late.
+- While a name has a pledge only under an old spelling, whichever account made it, `pledge`, `change`,
+  `fill` and a `withdraw` with another spelling are refused, and say which spelling to withdraw first.
   Such a name has no figure, and neither has an old spelling itself, even one that's only in a condition.
+- If an old spelling is sealed, those refusals say that the pledge is sealed and binding, even if the name
+  has a plain pledge that was set aside. Withdrawing that plain one still succeeds. An old spelling that
+  was set aside makes no difference after the seal.
 - Before the seal, `fill` is refused in the same way if the name has a plain pledge as well as an old one,
   whoever made either. Such a name does have a figure, which `change` can pledge.
 - An amount is more than 0, and is typed as digits with at most two decimal places. So `5.000`, `5,000`,

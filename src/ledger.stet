@@ -206,11 +206,16 @@ pub fn Ledger.apply(edit self, name: Name, request: Request, now: Moment) {
     seal.group.has(name)
   }
 
-  claim if fails Refusal.sealed { (old @seal) is some(seal) and seal.group.has(name) }
+  claim if fails Refusal.sealed { (old @seal) is not none and (old self).can_bind(name) }
   claim if fails Refusal.closed { (old @seal) is some(seal) and not seal.group.has(name) }
 
   // Nobody is told that they're out while a pledge can bind them.
   claim if (fails Refusal.no_pledge) or (fails Refusal.closed) { not (old self).can_bind(name) }
+
+  // A spelling that they're told to withdraw is theirs, has a pledge and isn't sealed.
+  claim if fails Refusal.old_spelling(saved) {
+    names.is_old_spelling_of(saved, name) and (old @pledges).has(saved) and (old @seal) is none
+  }
 
   if @refusal(name, request) is some(reason) { fail reason }
   if @seal is not none { return }
@@ -308,7 +313,7 @@ fn Ledger.refusal(self, name: Name, request: Request) -> Refusal? {
     :change(pledge) => @refusal_to_set(name, pledge, is_new: false)
     :fill(limit, account) => @refusal_to_fill(name, limit, account)
     :withdraw(account) => {
-      current = @pledges.get(name) else return :no_pledge
+      current = @pledges.get(name) else return @old_pledge_refusal(name) else :no_pledge
       if @binds(name) {
         :sealed
       } else if current.account != account {
@@ -320,15 +325,22 @@ fn Ledger.refusal(self, name: Name, request: Request) -> Refusal? {
   }
 }
 
+// What a member is told in place of being out, if a pledge under an old spelling can bind them.
+fn Ledger.old_pledge_refusal(self, name: Name) -> Refusal? {
+  seal = @seal else return :old_spelling(try any_old_spelling(@pledges, name))
+  if seal.group.any(saved => names.is_old_spelling_of(saved, name)) { :sealed } else { none }
+}
+
 fn Ledger.refusal_to_set(self, name: Name, pledge: Pledge, is_new: Bool) -> Refusal? {
   if @seal is not none {
-    if not @binds(name) { return :closed }
+    if not @binds(name) { return @old_pledge_refusal(name) else :closed }
     return if @pledges.get(name) == pledge { none } else { :sealed }
   }
 
   if is_new and only_old_spelling(@pledges, name) is some(saved) { return :old_spelling(saved) }
   if pledge.names(name) { return :depends_on_self }
-  current = @pledges.get(name) else return if is_new { none } else { :no_pledge }
+  current = @pledges.get(name)
+    else return if is_new { none } else { @old_pledge_refusal(name) else :no_pledge }
   if current.account != pledge.account { return :other_account }
   if is_new and current != pledge { :already_pledged } else { none }
 }
@@ -336,7 +348,7 @@ fn Ledger.refusal_to_set(self, name: Name, pledge: Pledge, is_new: Bool) -> Refu
 // The reasons that don't depend on the name's figure.
 fn Ledger.refusal_to_fill(self, name: Name, limit: Amount, account: Int) -> Refusal? {
   if @seal is not none {
-    if not @binds(name) { return :closed }
+    if not @binds(name) { return @old_pledge_refusal(name) else :closed }
     pledge = @pledges[name]
     return if pledge.account == account and pledge.amount <= limit { none } else { :sealed }
   }

@@ -86,6 +86,29 @@ test "fill is refused for each old spelling in turn, whoever made the pledges" {
   expect ledger.binds("n'golo")
 }
 
+test "after the seal, a member is told that he's bound just if some spelling of his is" {
+  bound = each<Name>("n’golo", "n‘golo", "n’diaye")
+  has_plain_pledge = each(false, true)
+  waiting = offer(1, [:gives("yaw", none)])
+  var pledges = Map.of_pairs<Name, Pledge>([("n’golo", waiting), ("n‘golo", waiting)])
+  if has_plain_pledge { pledges["n'golo"] = waiting }
+  pledges[bound] = offer(60)
+  var ledger = Ledger { ..Ledger.new("Well", 100), pledges }
+  ledger.ask("ama", :add(offer(40)))
+
+  is_out = bound == "n’diaye"
+  var told: Refusal? = none
+  request = each<Request>(:add(offer(60)), :change(offer(60)), :fill(60, 0), :withdraw(0))
+  ledger.ask("n'golo", request) catch reason { told = reason }
+  if request is not :withdraw(_) {
+    expect told == if is_out { Refusal.closed } else { Refusal.sealed }
+  } else if has_plain_pledge {
+    expect told is none
+  } else {
+    expect told == if is_out { Refusal.no_pledge } else { Refusal.sealed }
+  }
+}
+
 test "after the seal, fill succeeds only for this account's pledge, sealed within the limit" {
   var ledger = funded()
   ledger.ask("ama", :fill(each<Amount>(60, 60.01), 0))
