@@ -1262,3 +1262,24 @@ test "a link to the folder works, even one that's left in its place during the w
     expect outcome.exit_code == 0 and not run_command("new status").stdout.contains("ama:")
   })
 }
+
+test "the same conditions in another order, or given more often, are a repeat" with scenarios {
+  conditions = each("--if Esi --if Kofi", "--if Kofi --if Esi --if KOFI")
+  line = "  ama: 400.00 if kofi gives and esi gives"
+  with_folder(() => {
+    _ = iwill("open Well --goal 1000")
+    _ = iwill("pledge Ama 400 --if Kofi --if Esi")
+    _ = iwill("pledge Kofi 300 --unconditional")
+    _ = iwill("pledge Esi 200 --unconditional")
+    saved = read_file("well/ledger.json")
+    expect iwill("pledge Ama 400 {conditions}")
+      == "Well: open, with 900.00 of 1,000.00 supported\n{line}: supported\n"
+    expect read_file("well/ledger.json") == saved
+
+    _ = iwill("pledge Yaw 100 --unconditional")
+    sealed = read_file("well/ledger.json")
+    expect iwill("{each("pledge", "change")} Ama 400 {conditions}")
+      == "Well: sealed, with 1,000.00 of 1,000.00 binding\n{line}: sealed\n"
+    expect read_file("well/ledger.json") == sealed
+  })
+}
