@@ -7,7 +7,7 @@ import ./names { Name }
 import ./pledges { Group, Pledge, Pledges, any_old_spelling, only_old_spelling }
 import ./search
 import ./support { conditions_of, depends_on, given, leaves_nobody_out, nobody_can_fund }
-import ./support { supports_itself, would_seal }
+import ./support { is_same_promise, supports_itself, would_seal }
 
 pub type Title = Text where is_title(it), "has to be one line of text"
 
@@ -108,10 +108,16 @@ pub fn Ledger.apply(edit self, name: Name, request: Request, now: Moment) {
   claim if fails { identical(self, old self) }
   claim @title == old @title and @goal == old @goal
 
-  // A request that succeeds has taken effect, and a withdrawn pledge isn't in the seal.
+  // A request that succeeds has taken effect, and a withdrawn pledge isn't in the seal. A repeat
+  // leaves the pledge as it was saved, but until the seal, `change` saves what was typed.
   claim if succeeds {
     match request {
-      :add(pledge) | :change(pledge) => @pledges.get(name) == pledge
+      :add(pledge) => @pledges.get(name) is some(saved)
+        and is_same_promise(saved, pledge)
+        and saved == ((old @pledges).get(name) else pledge)
+      :change(pledge) => @pledges.get(name) is some(saved)
+        and is_same_promise(saved, pledge)
+        and if (old @seal) is none { saved == pledge }
       :withdraw(_) => if @seal is some(seal) {
         not seal.group.has(name)
       } else {
@@ -150,7 +156,9 @@ pub fn Ledger.apply(edit self, name: Name, request: Request, now: Moment) {
     spec is_mine = current is some(pledge) and pledge.account == request.account()
     spec is_free = current is none and only_old_spelling(old @pledges, name) is none
     match request {
-      :add(pledge) => succeeds == ((is_free or current == pledge) and not depends_on(pledge, name))
+      :add(pledge) => succeeds
+        == ((is_free or (current is some(saved) and is_same_promise(saved, pledge)))
+          and not depends_on(pledge, name))
       :change(pledge) => succeeds == (is_mine and not depends_on(pledge, name))
       :withdraw(_) => succeeds == is_mine
       :fill(limit, _) => succeeds
@@ -198,6 +206,11 @@ pub fn Ledger.apply(edit self, name: Name, request: Request, now: Moment) {
       == (seal.group.has(name)
         and @pledges[name].amount <= limit
         and @pledges[name].account == account)
+  }
+
+  // So can `pledge` and `change`.
+  claim if (old @seal) is some(seal) and request is :add(pledge) | :change(pledge) {
+    succeeds == (seal.group.has(name) and is_same_promise(@pledges[name], pledge))
   }
 
   // After the seal, a pledge is only acknowledged if it's binding. A refusal that says whether it

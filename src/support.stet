@@ -28,6 +28,13 @@ pub spec fn depends_on(pledge: Pledge, member: Name) -> Bool {
   }
 }
 
+// The two make the same promise from the same account, however their conditions are listed.
+pub spec fn is_same_promise(first: Pledge, second: Pledge) -> Bool {
+  first.amount == second.amount and first.account == second.account and every condition: Condition {
+    first.conditions.has(condition) == second.conditions.has(condition)
+  }
+}
+
 // This member has a pledge, and the group meets all of its conditions.
 pub spec fn is_satisfied(name: Name, pledges: Pledges, group: Group) -> Bool {
   pledges.has(name)
