@@ -64,6 +64,8 @@
 - `pledge` doesn't replace a different pledge, and `change` doesn't create one.
 - Repeating an `open`, `pledge` or `change` that has taken effect succeeds and changes nothing. After
   the seal, that's so only for a pledge that was sealed.
+- A pledge is a repeat if it has the same account, amount and conditions, in any order and however often
+  each is given. The saved order stays, except that before the seal, `change` saves what was typed.
 - A name's figure is the least amount at which its pledge would seal the project, with its conditions
   and every other pledge as they are. A name with no pledge is taken to give unconditionally. A newcomer,
   who is in no pledge or condition, always has a figure. It doesn't depend on which account asks.

@@ -234,7 +234,8 @@ pub fn Ledger.apply(edit self, name: Name, request: Request, now: Moment) {
   if @seal is not none { return }
 
   match request {
-    :add(pledge) | :change(pledge) => @pledges[name] = pledge
+    :add(pledge) => if not @pledges.has(name) { @pledges[name] = pledge }
+    :change(pledge) => @pledges[name] = pledge
     :withdraw(_) => _ = @pledges.swap_remove(name)
     :fill(limit, account) => {
       figure = figures.figure(@pledges, @goal, name) else fail Refusal.no_figure
@@ -347,7 +348,7 @@ fn Ledger.old_pledge_refusal(self, name: Name) -> Refusal? {
 fn Ledger.refusal_to_set(self, name: Name, pledge: Pledge, is_new: Bool) -> Refusal? {
   if @seal is not none {
     if not @binds(name) { return @old_pledge_refusal(name) else :closed }
-    return if @pledges.get(name) == pledge { none } else { :sealed }
+    return if pledge.repeats(@pledges[name]) { none } else { :sealed }
   }
 
   if is_new and only_old_spelling(@pledges, name) is some(saved) { return :old_spelling(saved) }
@@ -355,7 +356,7 @@ fn Ledger.refusal_to_set(self, name: Name, pledge: Pledge, is_new: Bool) -> Refu
   current = @pledges.get(name)
     else return if is_new { none } else { @old_pledge_refusal(name) else :no_pledge }
   if current.account != pledge.account { return :other_account }
-  if is_new and current != pledge { :already_pledged } else { none }
+  if is_new and not pledge.repeats(current) { :already_pledged } else { none }
 }
 
 // The reasons that don't depend on the name's figure.

@@ -1283,3 +1283,22 @@ test "the same conditions in another order, or given more often, are a repeat" w
     expect read_file("well/ledger.json") == sealed
   })
 }
+
+test "other conditions aren't a repeat, and change saves them as they were typed" with scenarios {
+  with_pledges(() => {
+    conditions = each(
+      "--if Esi --if Abena",
+      "--if Esi --if Esi --if-total 1100",
+      "--if Esi=0.01 --if Abena --if-total 1100",
+      "--if Esi --if Abena --if Kofi --if-total 1100",
+    )
+    expect_refusal(
+      "pledge Yaw 900 {conditions}",
+      "yaw already has a different pledge. Use `change` to replace it",
+    )
+
+    _ = iwill("change Yaw 900 --if Esi --if Abena --if Esi --if-total 1100")
+    expect iwill("status")
+      .contains("900.00 if esi gives and abena gives and esi gives and the total")
+  })
+}

@@ -104,6 +104,13 @@ pub fn figure(pledges: Pledges, goal: Target, name: Name) -> Amount? {
   none
 }
 
+// What a pledge says, with each of its conditions once and in alphabetical order.
+fn in_words(pledge: Pledge) -> Text {
+  var conditions = pledge.conditions.map(condition => "{condition}").sorted()
+  conditions.dedup()
+  "{pledge.amount} from {pledge.account} if {conditions}"
+}
+
 pub data Project { goal: Target, pledges: Pledges = Map(), sealed: Group? = none }
 
 // Takes a step, or returns why it's refused.
@@ -112,6 +119,7 @@ pub fn Project.take_step(edit self, step: Step, account: Int) -> Refusal? {
   if refusal is not none or @sealed is not none { return refusal }
 
   match step {
+    :add(offer) if @pledges.has(offer.person.member()) => {}
     :add(offer) | :change(offer) => @pledges[offer.person.member()] = offer.pledge(account)
     :withdraw(person) => @pledges.retain((member, _) => member != person.member())
     :fill(person, limit) => {
@@ -150,7 +158,7 @@ fn Project.refusal(self, step: Step, account: Int) -> Refusal? {
   }
 
   if step is :add(offer) | :change(offer) {
-    is_repeat = current == offer.pledge(account)
+    is_repeat = current is some(saved) and in_words(saved) == in_words(offer.pledge(account))
     if is_bound {
       return if is_repeat { none } else { :sealed }
     }

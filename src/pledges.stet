@@ -23,6 +23,13 @@ pub fn Pledge.names(self, member: Name) -> Bool {
   @conditions.any(condition => condition is :gives(name, _) and name == member)
 }
 
+// Returns whether this is the other pledge again, with its conditions in any order or number.
+pub fn Pledge.repeats(self, other: Pledge) -> Bool {
+  @amount == other.amount
+    and @account == other.account
+    and Set.of(@conditions) == Set.of(other.conditions)
+}
+
 // Returns an old spelling of this member's name that has a pledge.
 pub fn any_old_spelling(pledges: Pledges, member: Name) -> Name? {
   claim (result is none)

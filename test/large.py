@@ -23,7 +23,7 @@ def project(folder, goal, size, conditions):
 def run(command, expected, code=0):
     start = time.monotonic()
     done = subprocess.run([PROGRAM, *command.split()], capture_output=True, text=True, timeout=60)
-    print(f"{time.monotonic() - start:.2f} s: {command}")
+    print(f"{time.monotonic() - start:.2f} s: {command[:60]}")
     assert done.returncode == code, done.stderr
     if code == 0:
         assert done.stdout.startswith(f"Well: {expected} of"), done.stdout[:200]
@@ -50,6 +50,11 @@ project("stairs", 10**9, SEARCHED, lambda i: [{"total": i + 1}])
 run("stairs status", f"open, with {SEARCHED:,}.00")
 run("stairs change m0 0.99 --unconditional", "open, with 0.99")
 run("stairs gap", "open, with 0.99")
+
+# A repeat is recognized among as many conditions as a command line can hold.
+awaited = [f"c{i}" for i in range(50_000)]
+project("wary", 10**9, 1, lambda _: [{"gives": [name, None]} for name in awaited])
+run("wary pledge m0 1 " + " ".join(f"--if={name}" for name in reversed(awaited)), "open, with 0.00")
 
 project("funded", NOTIFIED + 1, NOTIFIED, ring(NOTIFIED))
 run("funded pledge last 1 --if m0", f"sealed, with {NOTIFIED + 1:,}.00")
