@@ -200,6 +200,8 @@ test "an option that's given twice is refused, and isn't overridden" with scenar
       ("change esi 1000 --if-total 5000 --if-total 1000", "--if-total"),
       ("fill kofi --up-to 5 --up-to 1000", "--up-to"),
       ("open Well --goal 5000 --goal 1000", "--goal"),
+      ("pledge kofi 50 --unconditional --unconditional", "--unconditional"),
+      ("goal --seal 250 --seal", "--seal"),
     )
     expect run_command("well {arguments}")
       == CommandResult { exit_code: 2, stderr: "iwill: {option} was given twice (see --help)\n" }
