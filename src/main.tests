@@ -1304,3 +1304,22 @@ test "other conditions aren't a repeat, and change saves them as they were typed
       .contains("900.00 if esi gives and abena gives and esi gives and the total")
   })
 }
+
+test "every option that the help lists is a mistake if it's given twice, but for --if"
+    with scenarios {
+  command = each(every_command)
+  with_pledges(() => {
+    before = records("well")
+    for line in iwill("{command.cut(' ').0} --help").lines() {
+      if not line.starts_with("  --") or line.starts_with("  --if ") { continue }
+      usage = line.trim().cut_text("  ").0
+      typed = usage.replace("AMOUNT", "5")
+      expect run_command("well {command} {typed} {typed}") == CommandResult {
+        exit_code: 2,
+        stderr: "iwill: {usage.cut(' ').0} was given twice (see --help)\n",
+      }
+    }
+
+    expect records("well") == before
+  })
+}
