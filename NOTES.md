@@ -59,7 +59,7 @@
 - A pledge with no conditions has to say `--unconditional`, since it could be binding at once. The
   exception is one that `fill` makes, which always is.
 - Only `--if` may be repeated, and each one counts, even if two name the same member. Any other option
-  that's given twice, such as `--if-total` or `--goal`, is a mistake in the command line.
+  that's given twice, such as `--if-total` or `--seal`, is a mistake in the command line.
 - A condition may name someone who hasn't pledged yet, but not the pledge's own member.
 - `pledge` doesn't replace a different pledge, and `change` doesn't create one.
 - Repeating an `open`, `pledge` or `change` that has taken effect succeeds and changes nothing. After

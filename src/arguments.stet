@@ -46,6 +46,19 @@ Fill is cli.Cli { limit as "--up-to AMOUNT" }
 Correction is cli.Cli { may_seal as "--seal" }
 Terms is cli.Cli { givers as "--if NAME[=AMOUNT]", total as "--if-total AMOUNT" }
 
+// Returns an option other than --if that's given twice, in a command line that has been read. In
+// one of those, every word that starts with two dashes is an option, up to a `--`.
+pub fn repeated_option(words: [Text]) -> Text? {
+  var seen = Set<Text>()
+  for word in words {
+    if word == "--" { break }
+    option = word.cut('=').0
+    if option.starts_with("--") and option != "--if" and not seen.add(option) { return option }
+  }
+
+  none
+}
+
 // Only `withdraw` looks at the old spelling.
 pub data Member { name: Name, old_spelling: Name? = none }
 

@@ -326,6 +326,11 @@ fn main() -> u8 {
     return show_usage(e)
   }
 
+  // The library lets a flag such as --seal be repeated, even so.
+  if arguments.repeated_option(Env.args().map(word => "{word}")) is some(option) {
+    return complain(:usage, "{option} was given twice (see --help)")
+  }
+
   run(options.folder.path(), options.command) catch failure {
     match failure {
       Problem(problem) => explain(problem)

@@ -1323,3 +1323,12 @@ test "every option that the help lists is a mistake if it's given twice, but for
     expect records("well") == before
   })
 }
+
+test "neither --if nor a name that looks like an option is taken for a repeated option"
+    with scenarios {
+  with_pledges(() => {
+    _ = iwill("pledge 5 5 --if=kofi --if=kofi --if esi --if esi")
+    expect iwill("pledge --unconditional -- --unconditional 5")
+      .ends_with("  --unconditional: 5.00: supported\n")
+  })
+}
