@@ -23,7 +23,8 @@ cat well/notice-ama.txt
 ```
 
 A pledge may have any number of `--if` conditions and one `--if-total`, and all of them have to be met.
-`change` replaces the conditions along with the amount, so state them again.
+`change` replaces the conditions along with the amount, so state them again. Repeating a `pledge` changes
+nothing, whatever the order of its conditions.
 
 Until the seal, anyone who can write to the folder can raise or lower the goal with `goal`. The pledges
 stay as they are, and an `--if-total` doesn't follow the goal. If what's supported already reaches the new
@@ -43,17 +44,17 @@ names that only look alike, such as `N´Golo`, or Turkish `IŞIK` and `Işık`, 
 no fixed list of members, so one person could pledge under both.
 
 If `status` shows a name with a curly apostrophe, an earlier version saved it. To change that pledge,
-first withdraw it, typed with that very apostrophe, and then pledge again. Until then, a new pledge under
-that name is refused, and it has no figure. If `status` shows both spellings, they count as two pledges,
-and `fill` is refused until the curly one is withdrawn. A condition that names the curly spelling isn't met
-by the new pledge, so its owner has to state it again.
+first withdraw it, typed with that very apostrophe, and then pledge again. Until then, any other request under
+that name is refused, and says which spelling to withdraw, and the name has no figure. If `status` shows both
+spellings, they count as two pledges, and `fill` is refused until the curly one is withdrawn. A condition that
+names the curly spelling isn't met by the new pledge, so its owner has to state it again.
 
 | Exit code | Meaning |
 |-|-|
 | 0 | Done, and on the disk. |
 | 1 | Refused, as when a withdrawal comes after the pledge was sealed. Neither a pledge nor the goal has changed. |
 | 2 | A mistake in the command line, or `--help` along with a request. Nothing was done. |
-| 3 | The folder couldn't be used. A change may or may not have been saved, so check `status`. |
+| 3 | The folder couldn't be used, has moved, or has a ledger that's older than its notices. A change may or may not have been saved, so check `status`. |
 | 4 | Done, and the project is sealed, but a notice couldn't be written. `status` tries again. |
 | Other | The command was killed, or couldn't print (101, or 141 for a closed pipe). A change may have been saved, so check `status`. |
 
@@ -70,8 +71,9 @@ named `notice-*.txt`, and leaves those as they are. If it can't list the folder,
 
 Putting back a copy of the ledger from before the seal doesn't reopen the project. While the ledger is open
 and a `notice-*.txt` says that a project of this title was funded, every command exits with 3 and names
-that file. Put back the sealed ledger to go on. Posters and other titles' notices stop nothing, so long as
-they can be read. **Without the notices, an old copy can't be recognized,** so keep them with the ledger.
+that file. Put back the sealed ledger to go on. If that's lost, the notices still say who owes what. Posters
+and other titles' notices stop nothing, so long as they can be read. **Without the notices, an old copy can't
+be recognized,** so keep them with the ledger.
 
 To move a project, take its lock, and move the whole folder to a name that's free:
 
@@ -121,6 +123,12 @@ under both spellings can withdraw one and still be bound by the other, and a rec
   account that made the pledge, unless the new pledge names its own member. `pledge` never replaces a
   different pledge, and `change` never creates one. A name isn't free while its pledge is under an old
   spelling.
+- A `pledge` with the same account, amount and conditions, in any order or number, is a repeat, and leaves
+  the pledge as it was saved. Until the seal, `change` saves what was typed. After it, either succeeds
+  exactly if it repeats a sealed pledge.
+- A request is never refused for having no pledge, or as sealed without it, while a pledge under any spelling
+  of that name is sealed or could yet be. One that's refused as sealed and binding has such a pledge in the
+  seal. A spelling that it says to withdraw is that name's, and has a pledge that isn't sealed.
 - A request alters nobody else's pledge, nor one that another account made. A refused one alters nothing.
 
 **Figures, `gap` and `fill`**
@@ -142,7 +150,10 @@ under both spellings can withdraw one and still be bound by the other, and a rec
 - `goal` gives the project the amount that was given, and leaves the title and every pledge as it read
   them, with their conditions and accounts. It's too late exactly if the project is sealed with another
   goal.
-- It seals the largest group exactly if that funds the new goal. Raising or repeating the goal seals nothing.
+- A new goal binds nobody unless `--seal` was given. Without it, a new goal for an open project is refused
+  exactly if the largest group funds it, and the amount that's given as binding is that group's.
+- Unless it's refused, it seals the largest group exactly if that funds the goal. Raising or repeating the
+  goal seals nothing.
 - It exits with 0 or 4 only if a ledger with that goal was saved or was already there, or for a short call
   for help (below). Its one line says rightly whether the project is sealed.
 
@@ -153,6 +164,10 @@ under both spellings can withdraw one and still be bound by the other, and a rec
 - A project starts only if the folder was listed after the locks were taken, and had nothing named
   `notice-*.txt`. `open` is refused for notices only if there are some and there's no ledger, and then it
   has written neither a ledger nor a notice.
+- Before a command goes by an open ledger, it lists the folder, and checks every `notice-*.txt` for being a
+  notice with that title. It goes on only if none is. Recognizing a notice is only tested.
+- Once it has both locks, a command checks that its path still leads to the folder, and reads or saves the
+  ledger only if so. That it compares the right two folders, and rightly, is only tested.
 - The JSON that's saved stands for exactly that ledger, and a ledger that's read is what its JSON says.
 - Apart from the lock file and a draft, a command writes only the ledger and the notices. Each is synced
   before it's renamed into place, and a save of the ledger succeeds only once the folder is synced too.
@@ -177,6 +192,9 @@ under both spellings can withdraw one and still be bound by the other, and a rec
   tested across several: on a simulated machine, and with real processes that race and are killed.
   So are "`fill` seals the project or changes nothing", "correcting the goal loses no pledge" and "every
   later command goes by a corrected goal".
+- That a command exits with 3, and says why, if its folder has moved or its ledger is older than the notices,
+  and that links, posters and other titles' notices stop nothing.
+- That an option other than `--if` is a mistake if it's given twice.
 - That `gap` lets go of the locks before it works out the figures.
 - That a command works at all when the disk does. The proofs would let it fail with exit code 3. They would
   also let `open`, `status` and `gap` exit with 0 having done nothing, so it's only tested that an `open`
