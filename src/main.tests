@@ -8,23 +8,13 @@ import server/scenarios { CommandResult, check_all_or_nothing, check_concurrent 
 import server/scenarios { move_clock, power_loss, read_file, remove_file, run_command, write_file }
 import ./arguments { Correction, Member, Open, Terms, TypedAmount }
 import ./model { Person, Project, Step, Target }
+import ./scenarios/helpers { Steps, every_command, expect_notices, expect_refusal, iwill, notice }
+import ./scenarios/helpers { records, replace_file, sealing_pledge, with_kofi_awaited }
 import ./wording
 
 // Runs a test on a machine that has the folder "well", with no project in it yet.
-fn with_folder(scene: fn()) {
+pub fn with_folder(scene: fn()) {
   scenarios.run(main, autostart: false, files: [("well/minutes.txt", "")], scene)
-}
-
-// Runs a command that has to succeed, and returns what it printed.
-fn iwill(command: Str) -> Text {
-  outcome = run_command("well {command}")
-  expect outcome.stderr == "" and outcome.exit_code == 0
-  outcome.stdout
-}
-
-fn expect_refusal(command: Str, message: Str) {
-  expect run_command("well {command}")
-    == CommandResult { exit_code: 1, stderr: "iwill: {message}\n" }
 }
 
 test "a folder holds one project" with scenarios {
@@ -70,22 +60,8 @@ test "whatever fails, a project is opened whole or not at all" with scenarios {
   with_folder(() => check_all_or_nothing("well open Well --goal 5", reads: ["well status"]))
 }
 
-// Esi is in, and Ama waits for Kofi, whose `sealing_pledge` would fund the project. Yaw is set
-// aside.
-fn with_pledges(scene: fn()) {
-  with_folder(() => {
-    _ = iwill("open Well --goal 1000")
-    _ = iwill("pledge Ama 400 --if Kofi=300")
-    _ = iwill("pledge Esi 250.50 --unconditional")
-    _ = iwill("pledge Yaw 900 --if Abena --if Esi --if-total 1100")
-    scene()
-  })
-}
-
-const sealing_pledge = "pledge Kofi 350 --if Ama --if-total 1000"
-
 test "status says what each pledge is waiting for" with scenarios {
-  with_pledges(() => {
+  with_kofi_awaited(() => {
     expect iwill("status") == """
       Well: open, with 250.50 of 1,000.00 supported
         ama: 400.00 if kofi gives at least 300.00: set aside until kofi gives at least 300.00
@@ -97,7 +73,7 @@ test "status says what each pledge is waiting for" with scenarios {
 }
 
 test "the pledge that funds the project seals its group, for good" with scenarios {
-  with_pledges(() => {
+  with_kofi_awaited(() => {
     receipt = """
       Well: sealed, with 1,000.50 of 1,000.00 binding
         kofi: 350.00 if ama gives and the total reaches 1,000.00: sealed
@@ -122,7 +98,7 @@ test "the pledge that funds the project seals its group, for good" with scenario
 }
 
 test "a withdrawal lets down those who counted on it" with scenarios {
-  with_pledges(() => {
+  with_kofi_awaited(() => {
     expect iwill("withdraw ESI")
       == "Well: open, with 0.00 of 1,000.00 supported\n  esi: withdrawn\n"
     expect iwill(sealing_pledge).starts_with("Well: open, with 0.00 of")
@@ -131,7 +107,7 @@ test "a withdrawal lets down those who counted on it" with scenarios {
 }
 
 test "opening the project again keeps its pledges and its seal" with scenarios {
-  with_pledges(() => {
+  with_kofi_awaited(() => {
     _ = iwill(each("status", sealing_pledge))
     saved = read_file("well/ledger.json")
     expect iwill("open Well --goal 1000") == iwill("status")
@@ -141,11 +117,11 @@ test "opening the project again keeps its pledges and its seal" with scenarios {
 }
 
 test "a mistyped name isn't reported as withdrawn" with scenarios {
-  with_pledges(() => expect_refusal("withdraw amma", "amma has no pledge"))
+  with_kofi_awaited(() => expect_refusal("withdraw amma", "amma has no pledge"))
 }
 
 test "a bad pledge is a usage error, and changes nothing" with scenarios {
-  with_pledges(() => {
+  with_kofi_awaited(() => {
     saved = read_file("well/ledger.json")
     arguments = each(
       "change ama 2000",
@@ -193,7 +169,7 @@ test "each of many conditions is enough to keep a pledge out" with scenarios {
 
 // With only the last --if-total, Kofi would be bound although the total is far below 5,000.
 test "an option that's given twice is refused, and isn't overridden" with scenarios {
-  with_pledges(() => {
+  with_kofi_awaited(() => {
     saved = read_file("well/ledger.json")
     (arguments, option) = each(
       ("pledge kofi 350 --if-total 5000 --if-total 1000", "--if-total"),
@@ -212,7 +188,7 @@ test "an option that's given twice is refused, and isn't overridden" with scenar
 // In much of the world, 5.000 is five thousand.
 test "an amount with a point between its thousands is refused, and isn't read as a small one"
     with scenarios {
-  with_pledges(() => {
+  with_kofi_awaited(() => {
     saved = read_file("well/ledger.json")
     arguments = each(
       "pledge kofi 350 --if-total 5.000",
@@ -227,7 +203,7 @@ test "an amount with a point between its thousands is refused, and isn't read as
 }
 
 test "a withdrawal that only prints help isn't reported as done" with scenarios {
-  with_pledges(() => {
+  with_kofi_awaited(() => {
     outcome = run_command("well withdraw ama --help")
     expect iwill(sealing_pledge).starts_with("Well: sealed, with 1,000.50")
     expect outcome.exit_code == 2
@@ -235,7 +211,7 @@ test "a withdrawal that only prints help isn't reported as done" with scenarios 
 }
 
 test "help that comes with a command, wherever it is, does nothing and says so" with scenarios {
-  with_pledges(() => {
+  with_kofi_awaited(() => {
     saved = read_file("well/ledger.json")
     command = each(
       "withdraw ama",
@@ -261,22 +237,8 @@ test "help by itself succeeds" with scenarios {
   })
 }
 
-fn notice(name: Str) -> Text? { read_file("well/notice-{name}.txt") }
-
-// What the notices say once `sealing_pledge` has sealed the project.
-fn expect_notices() {
-  for (name, owed) in [
-    ("ama", "400.00"),
-    ("esi", "250.50"),
-    ("kofi", "350.00"),
-    ("yaw", "nothing"),
-  ] {
-    expect notice(name) is some(text) and text.ends_with("You owe {owed}.\n")
-  }
-}
-
 test "everyone with a pledge gets a notice at the seal, and not before" with scenarios {
-  with_pledges(() => {
+  with_kofi_awaited(() => {
     _ = iwill("pledge adjoa 5 --unconditional")
     _ = iwill("withdraw adjoa")
     expect notice("esi") is none
@@ -308,7 +270,7 @@ table LeftOut | terms: Str                    | shown: Str {
 
 test "someone who was set aside owes nothing, whatever the reason" with scenarios {
   reason = each(LeftOut.all)
-  with_pledges(() => {
+  with_kofi_awaited(() => {
     line = "  adjoa: 7.00 if {reason.shown}: "
     expect iwill("pledge adjoa 7 {reason.terms}").contains("\n{line}set aside until ")
     _ = iwill(sealing_pledge)
@@ -327,7 +289,7 @@ test "someone who was set aside owes nothing, whatever the reason" with scenario
 }
 
 test "any later command restores a notice that was lost or altered" with scenarios {
-  with_pledges(() => {
+  with_kofi_awaited(() => {
     _ = iwill(sealing_pledge)
     remove_file("well/notice-ama.txt")
     remove_file("well/notice-esi.txt")
@@ -340,7 +302,7 @@ test "any later command restores a notice that was lost or altered" with scenari
 }
 
 test "a notice that can't be written undoes neither the seal nor the other notices" with scenarios {
-  with_pledges(() => {
+  with_kofi_awaited(() => {
     write_file("well/notice-ama.txt/in-the-way", "")
     outcome = run_command("well {sealing_pledge}")
     expect outcome.exit_code == 4 and outcome.stdout.starts_with("Well: sealed")
@@ -359,8 +321,6 @@ test "a notice that can't be written undoes neither the seal nor the other notic
       == outcome.stderr + "iwill: ama is too late: the pledge is sealed, and binding\n"
   })
 }
-
-type Steps = List<Step> where it.size <= 24
 
 test "any run of commands prints and writes just what the model says" (goal: Target, steps: Steps)
     with scenarios {
@@ -405,16 +365,18 @@ table Racer  | arguments: Str {
 
 test "two commands at once act as if one ran after the other" with scenarios {
   (first, second) = (each(Racer.all), each(Racer.all))
-  with_pledges(() => check_concurrent(first.arguments, second.arguments, reads: ["well status"]))
+  with_kofi_awaited(() => check_concurrent(first.arguments, second.arguments, reads: [
+    "well status",
+  ]))
 }
 
 test "whatever fails, a request and its seal happen whole or not at all" with scenarios {
   racer = each(Racer.seal, Racer.withdraw, Racer.lower)
-  with_pledges(() => check_all_or_nothing(racer.arguments, reads: ["well status"]))
+  with_kofi_awaited(() => check_all_or_nothing(racer.arguments, reads: ["well status"]))
 }
 
 test "whatever fails in a race, what members were told stays true" with scenarios {
-  with_pledges(() => {
+  with_kofi_awaited(() => {
     racers = [Racer.seal, Racer.withdraw, Racer.look]
     outcomes = simulate(() => tasks.map(racers, racer => run_command(racer.arguments)))
     power_loss()
@@ -436,7 +398,7 @@ test "whatever fails in a race, what members were told stays true" with scenario
 }
 
 test "a seal that was edited to break a condition or miss the goal isn't believed" with scenarios {
-  with_pledges(() => {
+  with_kofi_awaited(() => {
     _ = iwill(sealing_pledge)
     saved = read_file("well/ledger.json") else panic("it was just saved")
     (from, to) = each(
@@ -678,7 +640,7 @@ test "which spelling a withdrawal means is settled in its own turn" with scenari
 const old_notices = "this folder has notices from an earlier project, so another folder is needed"
 
 test "a project doesn't start among the notices of one whose ledger was deleted" with scenarios {
-  with_pledges(() => {
+  with_kofi_awaited(() => {
     _ = iwill(sealing_pledge)
     remove_file("well/ledger.json")
     expect_refusal(each("open Road --goal 500", "open Well --goal 1000"), old_notices)
@@ -728,11 +690,11 @@ test "a project doesn't start in a folder that can't be listed"
 test "opening a project again succeeds while another command seals it" with scenarios {
   (open, seal) = ("well open Well --goal 1000", Racer.seal.arguments)
   (first, second) = each((open, seal), (seal, open))
-  with_pledges(() => check_concurrent(first, second, reads: ["well status"]))
+  with_kofi_awaited(() => check_concurrent(first, second, reads: ["well status"]))
 }
 
 // Ama waits for a little more from Kofi, and Yaw for anything from Abena.
-fn with_well(scene: fn()) {
+fn with_kofi_short(scene: fn()) {
   with_folder(() => {
     _ = iwill("open Well --goal 1000")
     _ = iwill("pledge Ama 400 --if Kofi=300")
@@ -749,7 +711,7 @@ fn with_well(scene: fn()) {
 }
 
 // Nobody is supported, and Ama waits for a total that's above the goal.
-fn with_road(scene: fn()) {
+fn with_nobody_supported(scene: fn()) {
   with_folder(() => {
     _ = iwill("open Road --goal 1000")
     _ = iwill("pledge Ama 900 --if-total 1200")
@@ -761,7 +723,7 @@ fn with_road(scene: fn()) {
 }
 
 test "gap lists those who need less new money than a newcomer, and changes nothing" with scenarios {
-  with_well(() => {
+  with_kofi_short(() => {
     saved = read_file("well/ledger.json")
     expect iwill("gap") == """
       Well: open, with 200.00 of 1,000.00 supported
@@ -775,7 +737,7 @@ test "gap lists those who need less new money than a newcomer, and changes nothi
 }
 
 test "gap puts ties in order of name, and leaves out a tie with a newcomer" with scenarios {
-  with_road(() => {
+  with_nobody_supported(() => {
     expect iwill("gap") == """
       Road: open, with 0.00 of 1,000.00 supported
       A newcomer can seal it with 300.00
@@ -793,7 +755,7 @@ test "gap with a name shows just that figure, however large" with scenarios {
     ("Esi", "esi can seal it with 900.00 (700.00 more)"),
     ("N’Golo", "n'golo can seal it with 700.00"),
   )
-  with_well(() => {
+  with_kofi_short(() => {
     expect iwill("gap {name}") == "Well: open, with 200.00 of 1,000.00 supported\n  {line}\n"
   })
 }
@@ -817,7 +779,7 @@ test "gap doesn't list an old spelling that's only in a condition" with scenario
 
 test "fill raises a pledge to its figure, keeps its conditions and can be run again"
     with scenarios {
-  with_well(() => {
+  with_kofi_short(() => {
     before = read_file("well/ledger.json")
     expect_refusal(
       "fill Kofi --up-to 299.99",
@@ -844,7 +806,7 @@ test "fill raises a pledge to its figure, keeps its conditions and can be run ag
 }
 
 test "fill makes an unconditional pledge for a name that has none" with scenarios {
-  with_road(() => {
+  with_nobody_supported(() => {
     expect iwill("fill Kojo --up-to 300")
       == "Road: sealed, with 1,250.00 of 1,000.00 binding\n  kojo: 300.00: sealed\n"
   })
@@ -865,15 +827,15 @@ table Rival  | arguments: Str {
 
 test "fill and another command at once act as if one ran after the other" with scenarios {
   rival = each(Rival.all)
-  with_pledges(() => check_concurrent(filling, rival.arguments, reads: ["well status"]))
+  with_kofi_awaited(() => check_concurrent(filling, rival.arguments, reads: ["well status"]))
 }
 
 test "whatever fails, fill's pledge and its seal happen together or not at all" with scenarios {
-  with_pledges(() => check_all_or_nothing(filling, reads: ["well status"]))
+  with_kofi_awaited(() => check_all_or_nothing(filling, reads: ["well status"]))
 }
 
 test "whatever fails in a race, fill binds a member within the limit or not at all" with scenarios {
-  with_pledges(() => {
+  with_kofi_awaited(() => {
     racers = [filling, Rival.less.arguments, Rival.withdraw.arguments]
     outcomes = simulate(() => tasks.map(racers, racer => run_command(racer)))
     power_loss()
@@ -920,7 +882,7 @@ test "a project from an earlier version goes by its corrected goal, up to the se
 }
 
 test "open goes by the corrected goal, and the correction can be run again" with scenarios {
-  with_pledges(() => {
+  with_kofi_awaited(() => {
     heading = "Well: open, with 250.50 of 1,200.00 supported\n"
     expect iwill("goal 1200") == heading
     saved = read_file("well/ledger.json")
@@ -932,7 +894,7 @@ test "open goes by the corrected goal, and the correction can be run again" with
 }
 
 test "a bad new goal is a usage error, and changes nothing" with scenarios {
-  with_pledges(() => {
+  with_kofi_awaited(() => {
     saved = read_file("well/ledger.json")
     arguments = each("", "0", "-5", "1,200", "5e3", "99999999999999999999", "1 200", "--goal 1200")
     expect run_command("well goal {arguments}").exit_code == 2
@@ -941,7 +903,7 @@ test "a bad new goal is a usage error, and changes nothing" with scenarios {
 }
 
 test "a goal that's lowered to what's supported seals the project, with notices" with scenarios {
-  with_pledges(() => {
+  with_kofi_awaited(() => {
     expect iwill("goal 250.51") == "Well: open, with 250.50 of 250.51 supported\n"
     expect notice("esi") is none
 
@@ -963,7 +925,7 @@ test "a goal that's lowered to what's supported seals the project, with notices"
 }
 
 test "goal reports a notice that it couldn't write, even when it's refused" with scenarios {
-  with_pledges(() => {
+  with_kofi_awaited(() => {
     write_file("well/notice-ama.txt/in-the-way", "")
     outcome = run_command("well goal 250 --seal")
     expect outcome.exit_code == 4 and outcome.stderr.contains("notice-ama.txt")
@@ -986,22 +948,22 @@ test "goal and another command at once act as if one ran after the other" with s
     "well goal 1100",
     "well open Well --goal 1000",
   )
-  with_pledges(() => check_concurrent(correction, rival, reads: ["well status"]))
+  with_kofi_awaited(() => check_concurrent(correction, rival, reads: ["well status"]))
 }
 
 test "whether a goal needs --seal is settled in its own turn" with scenarios {
   (goal, pledge) = ("well goal 300", "well pledge adjoa 50 --unconditional")
   (first, second) = each((goal, pledge), (pledge, goal))
-  with_pledges(() => check_concurrent(first, second, reads: ["well status"]))
+  with_kofi_awaited(() => check_concurrent(first, second, reads: ["well status"]))
 }
 
 test "whatever fails, a new goal and its seal happen together or not at all" with scenarios {
   correction = each(corrections)
-  with_pledges(() => check_all_or_nothing(correction, reads: ["well status"]))
+  with_kofi_awaited(() => check_all_or_nothing(correction, reads: ["well status"]))
 }
 
 test "whatever fails in a race, a corrected goal lasts and no pledge is lost" with scenarios {
-  with_pledges(() => {
+  with_kofi_awaited(() => {
     before = iwill("status")
     racers = ["well goal 1200", "well goal 1200", "well pledge adjoa 5 --if abena"]
     outcomes = simulate(() => tasks.map(racers, racer => run_command(racer)))
@@ -1035,11 +997,6 @@ test "a mistyped goal binds nobody" with scenarios {
   })
 }
 
-fn replace_file(path: Str, contents: Str) {
-  remove_file(path)
-  write_file(path, contents)
-}
-
 fn older_than(file: Str) -> CommandResult {
   CommandResult {
     exit_code: 3,
@@ -1060,28 +1017,6 @@ test "putting back a copy of the ledger doesn't undo the seal" with scenarios {
 
     expect read_file("well/ledger.json") == backup and notice("esi") is none
   })
-}
-
-// One of each kind, including some that would be refused anyway.
-const every_command: List<Text> = [
-  "open Well --goal 1000",
-  "open Road --goal 5",
-  "pledge adjoa 1000 --unconditional",
-  "change ama 1000 --unconditional",
-  "withdraw ama",
-  "withdraw nobody",
-  "status",
-  "gap",
-  "gap ama",
-  "fill kofi --up-to 1000",
-  "goal 1200",
-  "goal 0.01 --seal",
-]
-
-// The ledger in this folder, and each notice that a test could lead to.
-fn records(folder: Str) -> List<Text?> {
-  members: List<Text> = ["adjoa", "yaw"] + Person.all.map(person => "{person.shown}")
-  [read_file("{folder}/ledger.json")] + members.map(name => read_file("{folder}/notice-{name}.txt"))
 }
 
 test "no command goes by any ledger from before the seal, while any one notice is left" (
@@ -1140,7 +1075,7 @@ test "a notice counts whoever it's for, and whatever was added to it" with scena
     "Paid: ",
     [0xe9],
   ]))
-  with_pledges(() => {
+  with_kofi_awaited(() => {
     write_file("well/notice-board.txt", "Next meeting in March.\n")
     write_file("well/notice-kofi.txt", contents)
     expect run_command("well pledge Adjoa 600 --unconditional") == older_than("notice-kofi.txt")
@@ -1157,7 +1092,7 @@ test "other files don't stop an open project, and are left as they are" with sce
     ("notice-old.txt/notice-ama.txt", old_notice("Well", "ama")),
     ("notice-ama.txt.bak", old_notice("Well", "ama")),
   ]
-  with_pledges(() => {
+  with_kofi_awaited(() => {
     for (file, text) in files { write_file("well/{file}", text) }
     expect iwill("withdraw Esi")
       == "Well: open, with 0.00 of 1,000.00 supported\n  esi: withdrawn\n"
@@ -1166,7 +1101,7 @@ test "other files don't stop an open project, and are left as they are" with sce
 }
 
 test "a file that might be a notice, but can't be read, isn't passed over" with scenarios {
-  with_pledges(() => {
+  with_kofi_awaited(() => {
     write_file("well/notice-kofi.txt", old_notice("Well", "kofi"))
     scenarios.main_host().edit_disk(disk => disk.denied.push("well/notice-kofi.txt"))
     outcome = run_command("well {sealing_pledge}")
@@ -1192,7 +1127,7 @@ fn after_waiting(command: Str, lock: Path, meanwhile: fn() fails io.Error) -> Co
 }
 
 test "a withdrawal isn't reported as done in a folder that was swapped for a copy" with scenarios {
-  with_pledges(() => {
+  with_kofi_awaited(() => {
     saved = read_file("well/ledger.json") else panic("it was just saved")
     withdrawal = after_waiting("well withdraw Ama", "well/", () => {
       io.rename("well", "old")
@@ -1225,7 +1160,7 @@ fn Move.make(self) {
 test "no command goes on in a folder that its path has stopped leading to" with scenarios {
   (move, lock) = (each(Move.all), each<Path>("well/", "well/ledger.lock"))
   command = each(every_command)
-  with_pledges(() => {
+  with_kofi_awaited(() => {
     // Then any command that went on would write a notice.
     if sim.one_of([false, true]) {
       _ = iwill(sealing_pledge)
@@ -1254,7 +1189,7 @@ test "a project doesn't start in a folder that has moved" with scenarios {
 test "a link to the folder works, even one that's left in its place during the wait"
     with scenarios {
   (path, lock) = (each("well", "link"), each<Path>("well/", "well/ledger.lock"))
-  with_pledges(() => {
+  with_kofi_awaited(() => {
     scenarios.main_host().run_function(() => file_details.make_symlink("well", "link"))
     outcome = after_waiting("{path} withdraw Ama", lock, () => {
       io.rename("well", "new")
@@ -1287,7 +1222,7 @@ test "the same conditions in another order, or given more often, are a repeat" w
 }
 
 test "other conditions aren't a repeat, and change saves them as they were typed" with scenarios {
-  with_pledges(() => {
+  with_kofi_awaited(() => {
     conditions = each(
       "--if Esi --if Abena",
       "--if Esi --if Esi --if-total 1100",
@@ -1308,7 +1243,7 @@ test "other conditions aren't a repeat, and change saves them as they were typed
 test "every option that the help lists is a mistake if it's given twice, but for --if"
     with scenarios {
   command = each(every_command)
-  with_pledges(() => {
+  with_kofi_awaited(() => {
     before = records("well")
     for line in iwill("{command.cut(' ').0} --help").lines() {
       if not line.starts_with("  --") or line.starts_with("  --if ") { continue }
@@ -1326,7 +1261,7 @@ test "every option that the help lists is a mistake if it's given twice, but for
 
 test "neither --if nor a name that looks like an option is taken for a repeated option"
     with scenarios {
-  with_pledges(() => {
+  with_kofi_awaited(() => {
     _ = iwill("pledge 5 5 --if=kofi --if=kofi --if esi --if esi")
     expect iwill("pledge --unconditional -- --unconditional 5")
       .ends_with("  --unconditional: 5.00: supported\n")
