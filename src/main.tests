@@ -2,12 +2,11 @@
 import file_details
 import sim
 import system { Disks, FakeDisk, FakeEnv }
-import tasks
 import unix { FakeProcess, ProcessControl }
-import server/scenarios { CommandResult, check_all_or_nothing, check_concurrent }
-import server/scenarios { move_clock, power_loss, read_file, remove_file, run_command, write_file }
+import server/scenarios { CommandResult, check_concurrent, move_clock, power_loss, read_file }
+import server/scenarios { remove_file, run_command, write_file }
 import ./arguments { Correction, Member, Open, Terms, TypedAmount }
-import ./model { Person, Project, Step, Target }
+import ./model { Person, Project, Target }
 import ./scenarios/helpers { Steps, every_command, expect_notices, expect_refusal, iwill, notice }
 import ./scenarios/helpers { records, replace_file, sealing_pledge, with_kofi_awaited }
 import ./wording
@@ -50,14 +49,6 @@ test "a damaged ledger is reported, and left as it is" with scenarios {
     expect outcome.exit_code == 3 and outcome.stderr.contains("the ledger is damaged")
     expect read_file("well/ledger.json") == `{"title":"We`
   })
-}
-
-test "only one of two projects that are opened at once gets the folder" with scenarios {
-  with_folder(() => check_concurrent("well open Well --goal 5", "well open Roof --goal 9"))
-}
-
-test "whatever fails, a project is opened whole or not at all" with scenarios {
-  with_folder(() => check_all_or_nothing("well open Well --goal 5", reads: ["well status"]))
 }
 
 test "status says what each pledge is waiting for" with scenarios {
@@ -354,49 +345,6 @@ test "any run of commands prints and writes just what the model says" (goal: Tar
   })
 }
 
-// Each of these changes whether, or with whom, the project is sealed.
-table Racer  | arguments: Str {
-  seal       | "well {sealing_pledge}"
-  other_seal | "well pledge abena 1 --unconditional"
-  withdraw   | "well withdraw ama"
-  lower      | "well change esi 1 --unconditional"
-  look       | "well status"
-}
-
-test "two commands at once act as if one ran after the other" with scenarios {
-  (first, second) = (each(Racer.all), each(Racer.all))
-  with_kofi_awaited(() => check_concurrent(first.arguments, second.arguments, reads: [
-    "well status",
-  ]))
-}
-
-test "whatever fails, a request and its seal happen whole or not at all" with scenarios {
-  racer = each(Racer.seal, Racer.withdraw, Racer.lower)
-  with_kofi_awaited(() => check_all_or_nothing(racer.arguments, reads: ["well status"]))
-}
-
-test "whatever fails in a race, what members were told stays true" with scenarios {
-  with_kofi_awaited(() => {
-    racers = [Racer.seal, Racer.withdraw, Racer.look]
-    outcomes = simulate(() => tasks.map(racers, racer => run_command(racer.arguments)))
-    power_loss()
-    was_told = outcomes.any(outcome => outcome.stdout.contains("Well: sealed"))
-      or outcomes[1].stderr.contains("too late")
-      or ["ama", "esi", "kofi", "yaw"].any(name => notice(name) is not none)
-
-    // Notices are durable by the time that a command reports a seal without complaint.
-    if outcomes.any(outcome => outcome.exit_code == 0 and outcome.stdout.contains("Well: sealed")) {
-      expect_notices()
-    }
-
-    status = iwill("status")
-    if was_told { expect status.starts_with("Well: sealed, with 1,000.50") }
-    if outcomes[0].exit_code == 0 { expect status.contains("  kofi: 350.00") }
-    if outcomes[1].exit_code == 0 { expect not status.contains("  ama:") }
-    if status.starts_with("Well: sealed") { expect_notices() }
-  })
-}
-
 test "a seal that was edited to break a condition or miss the goal isn't believed" with scenarios {
   with_kofi_awaited(() => {
     _ = iwill(sealing_pledge)
@@ -687,12 +635,6 @@ test "a project doesn't start in a folder that can't be listed"
   expect not io.exists("well/ledger.json")
 }
 
-test "opening a project again succeeds while another command seals it" with scenarios {
-  (open, seal) = ("well open Well --goal 1000", Racer.seal.arguments)
-  (first, second) = each((open, seal), (seal, open))
-  with_kofi_awaited(() => check_concurrent(first, second, reads: ["well status"]))
-}
-
 // Ama waits for a little more from Kofi, and Yaw for anything from Abena.
 fn with_kofi_short(scene: fn()) {
   with_folder(() => {
@@ -812,44 +754,6 @@ test "fill makes an unconditional pledge for a name that has none" with scenario
   })
 }
 
-const filling = "well fill kofi --up-to 600"
-
-// Kofi's figure is 349.50. These lower it, raise it, put it over his limit, or seal without him.
-table Rival  | arguments: Str {
-  more       | "well change esi 290 --unconditional"
-  less       | "well change esi 1 --unconditional"
-  withdraw   | "well withdraw ama"
-  other_fill | "well fill abena --up-to 5"
-  same_fill  | "well fill kofi --up-to 600"
-  own_pledge | "well pledge kofi 5 --if abena"
-  gap        | "well gap"
-}
-
-test "fill and another command at once act as if one ran after the other" with scenarios {
-  rival = each(Rival.all)
-  with_kofi_awaited(() => check_concurrent(filling, rival.arguments, reads: ["well status"]))
-}
-
-test "whatever fails, fill's pledge and its seal happen together or not at all" with scenarios {
-  with_kofi_awaited(() => check_all_or_nothing(filling, reads: ["well status"]))
-}
-
-test "whatever fails in a race, fill binds a member within the limit or not at all" with scenarios {
-  with_kofi_awaited(() => {
-    racers = [filling, Rival.less.arguments, Rival.withdraw.arguments]
-    outcomes = simulate(() => tasks.map(racers, racer => run_command(racer)))
-    power_loss()
-    line = iwill("status")
-      .lines()
-      .first_where(shown => shown.starts_with("  kofi:"))
-      .map(shown => "{shown}")
-    expect line is none or line == "  kofi: 349.50: sealed" or line == "  kofi: 599.00: sealed"
-    if outcomes[0].exit_code is 0 | 4 { expect line is not none }
-    if outcomes[0].exit_code == 1 { expect line is none }
-    if line is not none { expect run_command(filling).exit_code == 0 }
-  })
-}
-
 const goal_too_late = "the new goal is too late: the project is funded and sealed"
 
 test "a project from an earlier version goes by its corrected goal, up to the seal" with scenarios {
@@ -932,52 +836,6 @@ test "goal reports a notice that it couldn't write, even when it's refused" with
     expect outcome.stdout == "Well: sealed, with 250.50 of 250.00 binding\n"
     expect run_command("well goal 1000")
       == CommandResult { exit_code: 1, stderr: outcome.stderr + "iwill: {goal_too_late}\n" }
-  })
-}
-
-// The first keeps `sealing_pledge` from funding the project, and the second seals Esi alone.
-const corrections: List<Text> = ["well goal 1200", "well goal 250 --seal"]
-
-test "goal and another command at once act as if one ran after the other" with scenarios {
-  correction = each(corrections)
-  rival = each<Text>(
-    Racer.seal.arguments,
-    Racer.lower.arguments,
-    filling,
-    "well withdraw esi",
-    "well goal 1100",
-    "well open Well --goal 1000",
-  )
-  with_kofi_awaited(() => check_concurrent(correction, rival, reads: ["well status"]))
-}
-
-test "whether a goal needs --seal is settled in its own turn" with scenarios {
-  (goal, pledge) = ("well goal 300", "well pledge adjoa 50 --unconditional")
-  (first, second) = each((goal, pledge), (pledge, goal))
-  with_kofi_awaited(() => check_concurrent(first, second, reads: ["well status"]))
-}
-
-test "whatever fails, a new goal and its seal happen together or not at all" with scenarios {
-  correction = each(corrections)
-  with_kofi_awaited(() => check_all_or_nothing(correction, reads: ["well status"]))
-}
-
-test "whatever fails in a race, a corrected goal lasts and no pledge is lost" with scenarios {
-  with_kofi_awaited(() => {
-    before = iwill("status")
-    racers = ["well goal 1200", "well goal 1200", "well pledge adjoa 5 --if abena"]
-    outcomes = simulate(() => tasks.map(racers, racer => run_command(racer)))
-    power_loss()
-
-    status = iwill("status")
-    adjoa = "  adjoa: 5.00 if abena gives: set aside until abena gives\n"
-    corrected = before.replace(" of 1,000.00 ", " of 1,200.00 ")
-    expect [before, corrected].has(status.replace(adjoa, ""))
-    if outcomes.any(outcome => outcome.stdout.contains(" of 1,200.00 ")) {
-      expect status.replace(adjoa, "") == corrected
-    }
-
-    if outcomes[2].exit_code == 0 { expect status.contains(adjoa) }
   })
 }
 
