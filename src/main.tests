@@ -9,6 +9,7 @@ import ./arguments { Correction, Member, Open, Terms, TypedAmount }
 import ./model { Person, Project, Target }
 import ./scenarios/helpers { Steps, every_command, expect_notices, expect_refusal, iwill, notice }
 import ./scenarios/helpers { records, replace_file, sealing_pledge, with_kofi_awaited }
+import ./scenarios/saved { saved_ledger, saved_pledge, with_ledger }
 import ./wording
 
 // Runs a test on a machine that has the folder "well", with no project in it yet.
@@ -439,16 +440,13 @@ test "a name is one member whatever its apostrophe, and a title stays as typed" 
   })
 }
 
-// An earlier version saved this ledger, in which N'Golo has a plain and a curly pledge.
-fn with_old_ledger(curly: Str, scene: fn()) {
-  saved = `{"title":"Well","goal":1000.00,"pledges":{`
-    + `"n'golo":{"amount":400.00,"conditions":[],"account":0},`
-    + `"n’golo":{"amount":200.00,"conditions":[],"account":0},`
-    + `"ama":{"amount":100.00,"conditions":[{"gives":["n’golo",null]}],"account":0}}}`
-  with_folder(() => {
-    write_file("well/ledger.json", saved.replace("n’golo", curly))
-    scene()
-  })
+// N'Golo has a plain pledge, and a curly one that Ama counts on.
+fn both_spellings(curly: Str) -> Text {
+  saved_ledger([
+    saved_pledge("n'golo", "400.00"),
+    saved_pledge(curly, "200.00"),
+    saved_pledge("ama", "100.00", `[{"gives":["` + curly + `",null]}]`),
+  ])
 }
 
 const curly_names: List<Text> = ["n‘golo", "n’golo", "nʼgolo"]
@@ -456,7 +454,7 @@ const curly_names: List<Text> = ["n‘golo", "n’golo", "nʼgolo"]
 test "an old ledger keeps its spellings, in pledges, conditions, the seal and notices"
     with scenarios {
   curly = each(curly_names)
-  with_old_ledger(curly, () => {
+  with_ledger(both_spellings(curly), () => {
     expect iwill("status") == """
       Well: open, with 700.00 of 1,000.00 supported
         ama: 100.00 if {curly} gives: supported
@@ -474,7 +472,7 @@ test "an old ledger keeps its spellings, in pledges, conditions, the seal and no
 
 test "a withdrawal means an old spelling only if that very one has a pledge" with scenarios {
   (curly, typed) = (each(curly_names), each(curly_names + ["n'golo"]))
-  with_old_ledger(curly, () => {
+  with_ledger(both_spellings(curly), () => {
     (left, meant) = if typed == curly { (400, curly) } else { (300, "n'golo") }
     expect iwill(`withdraw " ` + typed.upper_ascii() + ` "`)
       == "Well: open, with {left}.00 of 1,000.00 supported\n  {meant}: withdrawn\n"
@@ -483,21 +481,13 @@ test "a withdrawal means an old spelling only if that very one has a pledge" wit
 }
 
 test "only a withdrawal reaches an old spelling" with scenarios {
-  with_old_ledger("n’golo", () => {
+  with_ledger(both_spellings("n’golo"), () => {
     expect iwill("change N’Golo 5 --unconditional")
       == "Well: open, with 305.00 of 1,000.00 supported\n  n'golo: 5.00: supported\n"
   })
 }
 
-// An earlier version saved this ledger, in which this spelling has the only pledge.
-fn with_only_old_spelling(curly: Str, scene: fn()) {
-  saved = `{"title":"Well","goal":1000.00,"pledges":{`
-    + `"n’golo":{"amount":500.00,"conditions":[],"account":0}}}`
-  with_folder(() => {
-    write_file("well/ledger.json", saved.replace("n’golo", curly))
-    scene()
-  })
-}
+fn old_spelling_alone(curly: Str) -> Text { saved_ledger([saved_pledge(curly, "500.00")]) }
 
 fn withdraw_first(name: Str, curly: Str) -> Text {
   "{name} has a pledge under the old spelling {curly}, so withdraw that first"
@@ -505,7 +495,7 @@ fn withdraw_first(name: Str, curly: Str) -> Text {
 
 test "a member who repeats a pledge that has an old spelling isn't bound twice" with scenarios {
   (curly, typed) = (each(curly_names), each("N’Golo", `"N'Golo"`))
-  with_only_old_spelling(curly, () => {
+  with_ledger(old_spelling_alone(curly), () => {
     saved = read_file("well/ledger.json")
     expect_refusal("pledge {typed} 500 --unconditional", withdraw_first("n'golo", curly))
     expect_refusal("fill {typed} --up-to 1000", withdraw_first("n'golo", curly))
@@ -521,7 +511,7 @@ test "a member who repeats a pledge that has an old spelling isn't bound twice" 
 test "an old spelling may mix its apostrophes, and keeps out only its own name" with scenarios {
   curly = "sa'ad n’diʼaye"
   pledge = `pledge "Sa'ad N'Di'aye" 5 --unconditional`
-  with_only_old_spelling(curly, () => {
+  with_ledger(old_spelling_alone(curly), () => {
     expect_refusal(pledge, withdraw_first("sa'ad n'di'aye", curly))
 
     // Once it's sealed, the old pledge can't be withdrawn.
@@ -532,7 +522,7 @@ test "an old spelling may mix its apostrophes, and keeps out only its own name" 
 
 test "a member whose pledge has an old spelling is never told that he's out" with scenarios {
   withdraw = "withdraw " + each(`"N'Golo"`, "N‘Golo")
-  with_only_old_spelling("n’golo", () => {
+  with_ledger(old_spelling_alone("n’golo"), () => {
     expect_refusal(withdraw, withdraw_first("n'golo", "n’golo"))
     expect iwill("pledge Ama 500 --unconditional").starts_with("Well: sealed")
     for command in [
@@ -547,20 +537,17 @@ test "a member whose pledge has an old spelling is never told that he's out" wit
 }
 
 test "a name with a pledge under both spellings can repeat its plain one" with scenarios {
-  with_old_ledger("n’golo", () => {
+  with_ledger(both_spellings("n’golo"), () => {
     expect iwill("pledge N’Golo 400 --unconditional").ends_with("  n'golo: 400.00: supported\n")
   })
 }
 
 test "fill doesn't bind a member under both spellings, for more than their limit" with scenarios {
   (curly, typed) = (each(curly_names), each("N’Golo", `"N'Golo"`))
-  saved = `{"title":"Well","goal":1000.00,"pledges":{`
-    + `"n'golo":{"amount":100.00,"conditions":[],"account":0},`
-    + `"n’golo":{"amount":500.00,"conditions":[],"account":0}}}`
-  with_folder(() => {
-    write_file("well/ledger.json", saved.replace("n’golo", curly))
+  saved = saved_ledger([saved_pledge("n'golo", "100.00"), saved_pledge(curly, "500.00")])
+  with_ledger(saved, () => {
     expect_refusal("fill {typed} --up-to {each(1, 500, 1000)}", withdraw_first("n'golo", curly))
-    expect read_file("well/ledger.json") == saved.replace("n’golo", curly)
+    expect read_file("well/ledger.json") == saved
     expect iwill("gap {typed}").ends_with("  n'golo can seal it with 500.00 (400.00 more)\n")
 
     _ = iwill("withdraw {curly}")
@@ -571,7 +558,7 @@ test "fill doesn't bind a member under both spellings, for more than their limit
 
 test "an old spelling doesn't keep out another name's fill, or a repeat after the seal"
     with scenarios {
-  with_old_ledger("n’golo", () => {
+  with_ledger(both_spellings("n’golo"), () => {
     heading = "Well: sealed, with 1,000.00 of 1,000.00 binding\n"
     expect iwill("fill esi --up-to 300") == heading + "  esi: 300.00: sealed\n"
     expect iwill("fill N’Golo --up-to 400") == heading + "  n'golo: 400.00: sealed\n"
@@ -580,7 +567,7 @@ test "an old spelling doesn't keep out another name's fill, or a repeat after th
 
 test "which spelling a withdrawal means is settled in its own turn" with scenarios {
   other = each("well withdraw N’Golo", "well pledge esi 300 --unconditional")
-  with_old_ledger("n’golo", () => {
+  with_ledger(both_spellings("n’golo"), () => {
     check_concurrent("well withdraw N’Golo", other, reads: ["well status"])
   })
 }
@@ -703,7 +690,7 @@ test "gap with a name shows just that figure, however large" with scenarios {
 }
 
 test "gap shows no figure for a name whose pledge is under an old spelling" with scenarios {
-  with_only_old_spelling("n’golo", () => {
+  with_ledger(old_spelling_alone("n’golo"), () => {
     _ = iwill("pledge ama 400 --if N’Golo")
     heading = "Well: open, with 500.00 of 1,000.00 supported\n"
     expect iwill("gap") == heading + "A newcomer can seal it with 500.00\n"
@@ -712,7 +699,7 @@ test "gap shows no figure for a name whose pledge is under an old spelling" with
 }
 
 test "gap doesn't list an old spelling that's only in a condition" with scenarios {
-  with_old_ledger("n’golo", () => {
+  with_ledger(both_spellings("n’golo"), () => {
     _ = iwill("withdraw N’Golo")
     expect iwill("gap")
       == "Well: open, with 400.00 of 1,000.00 supported\nA newcomer can seal it with 600.00\n"
@@ -757,13 +744,13 @@ test "fill makes an unconditional pledge for a name that has none" with scenario
 const goal_too_late = "the new goal is too late: the project is funded and sealed"
 
 test "a project from an earlier version goes by its corrected goal, up to the seal" with scenarios {
-  saved = `{"title":"Well","goal":1000.00,"pledges":{`
-    + `"ama":{"amount":400.00,"conditions":[{"gives":["kofi",300.00]}],"account":0},`
-    + `"esi":{"amount":200.00,"conditions":[],"account":0},`
-    + `"efua":{"amount":100.00,"conditions":[{"total":1000.00}],"account":0}}}`
-    + "\n"
-  with_folder(() => {
-    write_file("well/ledger.json", saved)
+  pledges = [
+    saved_pledge("ama", "400.00", `[{"gives":["kofi",300.00]}]`),
+    saved_pledge("esi", "200.00"),
+    saved_pledge("efua", "100.00", `[{"total":1000.00}]`),
+  ]
+  saved = saved_ledger(pledges) + "\n"
+  with_ledger(saved, () => {
     expect iwill("goal 1200") == "Well: open, with 200.00 of 1,200.00 supported\n"
     expect read_file("well/ledger.json") == saved.replace(`"goal":1000`, `"goal":1200`)
 
@@ -840,11 +827,9 @@ test "goal reports a notice that it couldn't write, even when it's refused" with
 }
 
 test "a mistyped goal binds nobody" with scenarios {
-  saved = `{"title":"Well","goal":1000,"pledges":{`
-    + `"ama":{"amount":400,"conditions":[],"account":0},`
-    + `"yaw":{"amount":900,"conditions":[{"gives":["abena",null]}],"account":0}}}`
-  with_folder(() => {
-    write_file("well/ledger.json", saved)
+  pledges = [saved_pledge("ama", "400"), saved_pledge("yaw", "900", `[{"gives":["abena",null]}]`)]
+  saved = saved_ledger(pledges, goal: "1000")
+  with_ledger(saved, () => {
     expect_refusal(
       "goal {each(120, 400)}",
       "the new goal would seal the project, with 400.00 binding. If you mean that, add --seal",
