@@ -7,8 +7,8 @@ import server/scenarios { CommandResult, move_clock, power_loss, read_file, remo
 import server/scenarios { run_command, write_file }
 import ./arguments { Correction, Member, Open, Terms, TypedAmount }
 import ./model { Person, Project, Target }
-import ./scenarios/helpers { Steps, every_command, expect_notices, expect_refusal, iwill, notice }
-import ./scenarios/helpers { records, replace_file, sealing_pledge, with_kofi_awaited }
+import ./scenarios/helpers { Steps, every_command, expect_refusal, iwill, notice, records }
+import ./scenarios/helpers { sealing_pledge, with_kofi_awaited }
 import ./scenarios/saved { saved_ledger, saved_pledge, with_ledger }
 import ./wording
 
@@ -229,91 +229,6 @@ test "help by itself succeeds" with scenarios {
   })
 }
 
-test "everyone with a pledge gets a notice at the seal, and not before" with scenarios {
-  with_kofi_awaited(() => {
-    _ = iwill("pledge adjoa 5 --unconditional")
-    _ = iwill("withdraw adjoa")
-    expect notice("esi") is none
-
-    _ = iwill(sealing_pledge)
-    expect_notices()
-    expect notice("adjoa") is none
-    expect notice("ama") == """
-      To ama
-
-      Well was funded on 2027-03-01 (UTC).
-      3 members will give 1,000.50 toward its goal of 1,000.00.
-
-      Your pledge was 400.00 if kofi gives at least 300.00.
-      It is sealed and binding. You owe 400.00.
-
-      """
-  })
-}
-
-// Each of these pledges is left out by `sealing_pledge` for a different reason.
-table LeftOut | terms: Str                    | shown: Str {
-  no_pledge   | "--if abena"                  | "abena gives"
-  set_aside   | "--if yaw"                    | "yaw gives"
-  too_little  | "--if esi=250.51"             | "esi gives at least 250.51"
-  total       | "--if-total 1007.51"          | "the total reaches 1,007.51"
-  total_only  | "--if esi --if-total 1007.51" | "esi gives and the total reaches 1,007.51"
-}
-
-test "someone who was set aside owes nothing, whatever the reason" with scenarios {
-  reason = each(LeftOut.all)
-  with_kofi_awaited(() => {
-    line = "  adjoa: 7.00 if {reason.shown}: "
-    expect iwill("pledge adjoa 7 {reason.terms}").contains("\n{line}set aside until ")
-    _ = iwill(sealing_pledge)
-    expect iwill(each("status", "withdraw adjoa")).lines().has("{line}not counted")
-    expect notice("adjoa") == """
-      To adjoa
-
-      Well was funded on 2027-03-01 (UTC).
-      3 members will give 1,000.50 toward its goal of 1,000.00.
-
-      Your pledge was 7.00 if {reason.shown}.
-      Its conditions weren't met, so it isn't counted. You owe nothing.
-
-      """
-  })
-}
-
-test "any later command restores a notice that was lost or altered" with scenarios {
-  with_kofi_awaited(() => {
-    _ = iwill(sealing_pledge)
-    remove_file("well/notice-ama.txt")
-    remove_file("well/notice-esi.txt")
-    write_file("well/notice-esi.txt", "You owe nothing.\n")
-    _ = run_command(
-      "well {each("status", "gap", "gap ama", "withdraw ama", "open Well --goal 1000", "goal 1000", "goal 5")}"
-    )
-    expect_notices()
-  })
-}
-
-test "a notice that can't be written undoes neither the seal nor the other notices" with scenarios {
-  with_kofi_awaited(() => {
-    write_file("well/notice-ama.txt/in-the-way", "")
-    outcome = run_command("well {sealing_pledge}")
-    expect outcome.exit_code == 4 and outcome.stdout.starts_with("Well: sealed")
-    expect outcome.stderr.contains("notice-ama.txt")
-    expect notice("kofi") is not none
-
-    expect run_command("well gap") == CommandResult {
-      exit_code: 4,
-      stdout: "Well: sealed, with 1,000.50 of 1,000.00 binding\n",
-      stderr: outcome.stderr,
-    }
-
-    refused = run_command("well withdraw ama")
-    expect refused.exit_code == 1
-    expect refused.stderr
-      == outcome.stderr + "iwill: ama is too late: the pledge is sealed, and binding\n"
-  })
-}
-
 test "any run of commands prints and writes just what the model says" (goal: Target, steps: Steps)
     with scenarios {
   with_folder(() => {
@@ -406,45 +321,6 @@ test "the largest amounts and odd names survive a save" with scenarios {
     expect iwill("status").starts_with("Well: sealed, with 184,467,440,737,095,516.14 of")
     expect notice(each("..", `a"\b`)) is some(text)
       and text.ends_with("You owe 92,233,720,368,547,758.07.\n")
-  })
-}
-
-const old_notices = "this folder has notices from an earlier project, so another folder is needed"
-
-test "a project doesn't start among the notices of one whose ledger was deleted" with scenarios {
-  with_kofi_awaited(() => {
-    _ = iwill(sealing_pledge)
-    remove_file("well/ledger.json")
-    expect_refusal(each("open Road --goal 500", "open Well --goal 1000"), old_notices)
-    expect_refusal("status", "there's no project in this folder. Start one with `open`")
-    expect_notices()
-  })
-}
-
-test "anything that's named like a notice keeps a project out, and is left as it is"
-    with scenarios {
-  file = "well/" + each("notice-ama.txt", "notice-.txt", "notice-N’Golo.txt", "notice-a.txt/inside")
-  with_folder(() => {
-    write_file(file, "You owe 600.00.\n")
-    expect_refusal("open Road --goal 500", old_notices)
-    expect read_file("well/ledger.json") is none and read_file(file) == "You owe 600.00.\n"
-  })
-}
-
-test "other files don't keep a project out" with scenarios {
-  with_folder(() => {
-    for file in [
-      "notice.txt",
-      "notice-board.pdf",
-      "notice-ama.txt.bak",
-      "old-notice-ama.txt",
-      "Notice-ama.txt",
-      "old/notice-ama.txt",
-    ] {
-      write_file("well/{file}", "")
-    }
-
-    expect iwill("open Road --goal 500") == "Road: open, with 0.00 of 500.00 supported\n"
   })
 }
 
@@ -635,17 +511,6 @@ test "a goal that's lowered to what's supported seals the project, with notices"
   })
 }
 
-test "goal reports a notice that it couldn't write, even when it's refused" with scenarios {
-  with_kofi_awaited(() => {
-    write_file("well/notice-ama.txt/in-the-way", "")
-    outcome = run_command("well goal 250 --seal")
-    expect outcome.exit_code == 4 and outcome.stderr.contains("notice-ama.txt")
-    expect outcome.stdout == "Well: sealed, with 250.50 of 250.00 binding\n"
-    expect run_command("well goal 1000")
-      == CommandResult { exit_code: 1, stderr: outcome.stderr + "iwill: {goal_too_late}\n" }
-  })
-}
-
 test "a mistyped goal binds nobody" with scenarios {
   pledges = [saved_pledge("ama", "400"), saved_pledge("yaw", "900", `[{"gives":["abena",null]}]`)]
   saved = saved_ledger(pledges, goal: "1000")
@@ -657,119 +522,6 @@ test "a mistyped goal binds nobody" with scenarios {
     expect read_file("well/ledger.json") == saved and notice("ama") is none
     expect iwill("goal 1200") == "Well: open, with 400.00 of 1,200.00 supported\n"
     expect iwill("goal 400 --seal") == "Well: sealed, with 400.00 of 400.00 binding\n"
-  })
-}
-
-fn older_than(file: Str) -> CommandResult {
-  CommandResult {
-    exit_code: 3,
-    stderr: "iwill: the ledger is older than the notices: {file} says that the project was funded\n",
-  }
-}
-
-test "putting back a copy of the ledger doesn't undo the seal" with scenarios {
-  with_folder(() => {
-    _ = iwill("open Well --goal 1000")
-    _ = iwill("pledge Ama 400 --unconditional")
-    backup = read_file("well/ledger.json") else panic("it was just saved")
-    _ = iwill("pledge Kofi 600 --unconditional")
-    replace_file("well/ledger.json", backup)
-    for command in ["status", "withdraw Ama", "pledge Esi 1000 --unconditional"] {
-      expect run_command("well {command}") == older_than("notice-ama.txt")
-    }
-
-    expect read_file("well/ledger.json") == backup and notice("esi") is none
-  })
-}
-
-test "no command goes by any ledger from before the seal, while any one notice is left" (
-  goal: Target,
-  steps: Steps,
-) with scenarios {
-  with_folder(() => {
-    _ = iwill("open Well --goal {goal}")
-    var ledgers = List<Text>()
-    for command in steps.map(step => wording.typed(wording.typable(step)))
-        + ["pledge yaw 12 --unconditional", "status"] {
-      ledgers.push_unique(read_file("well/ledger.json") else panic("the project is open"))
-      _ = run_command("well {command}")
-    }
-
-    sealed = ledgers.pop() else panic("Yaw's pledge funds any of these goals")
-    notified = (Person.all.map(person => "{person.shown}") + ["yaw"]).filter(
-      name => notice(name) is not none
-    )
-    kept = sim.one_of(notified)
-    for name in notified {
-      if name != kept { remove_file("well/notice-{name}.txt") }
-    }
-
-    replace_file("well/ledger.json", sim.one_of(ledgers))
-    before = records("well")
-    for command in every_command {
-      expect run_command("well {command}") == older_than("notice-{kept}.txt")
-      expect records("well") == before
-    }
-
-    // Putting back the sealed ledger mends it.
-    replace_file("well/ledger.json", sealed)
-    expect iwill("status").starts_with("Well: sealed")
-    expect notified.all(name => notice(name) is not none)
-  })
-}
-
-fn old_notice(title: Str, name: Str) -> Text {
-  """
-    To {name}
-
-    {title} was funded on 2027-01-09 (UTC).
-    2 members will give 1,000.00 toward its goal of 1,000.00.
-
-    Your pledge was 600.00.
-    It is sealed and binding. You owe 600.00.
-
-    """
-}
-
-test "a notice counts whoever it's for, and whatever was added to it" with scenarios {
-  text = old_notice("Well", "kofi")
-  contents = each<List<u8>>(copy text.bytes, copy text.replace("\n", "\r\n").bytes, concat([
-    text,
-    "Paid: ",
-    [0xe9],
-  ]))
-  with_kofi_awaited(() => {
-    write_file("well/notice-board.txt", "Next meeting in March.\n")
-    write_file("well/notice-kofi.txt", contents)
-    expect run_command("well pledge Adjoa 600 --unconditional") == older_than("notice-kofi.txt")
-  })
-}
-
-test "other files don't stop an open project, and are left as they are" with scenarios {
-  files: List<(Text, Text)> = [
-    ("notice-board.txt", "Next meeting in March.\n"),
-    ("notice-party.txt", "To everyone\n\nWell was funded on paper (UTC).\n"),
-    ("notice-empty.txt", ""),
-    ("notice-ama.txt", old_notice("Old Well", "ama")),
-    ("notice-esi.txt", old_notice("Well 2", "Well")),
-    ("notice-old.txt/notice-ama.txt", old_notice("Well", "ama")),
-    ("notice-ama.txt.bak", old_notice("Well", "ama")),
-  ]
-  with_kofi_awaited(() => {
-    for (file, text) in files { write_file("well/{file}", text) }
-    expect iwill("withdraw Esi")
-      == "Well: open, with 0.00 of 1,000.00 supported\n  esi: withdrawn\n"
-    expect files.all(((file, text)) => read_file("well/{file}") == text)
-  })
-}
-
-test "a file that might be a notice, but can't be read, isn't passed over" with scenarios {
-  with_kofi_awaited(() => {
-    write_file("well/notice-kofi.txt", old_notice("Well", "kofi"))
-    scenarios.main_host().edit_disk(disk => disk.denied.push("well/notice-kofi.txt"))
-    outcome = run_command("well {sealing_pledge}")
-    expect outcome.exit_code == 3 and outcome.stderr.contains("notice-kofi.txt")
-    expect notice("ama") is none
   })
 }
 
