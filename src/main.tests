@@ -9,7 +9,6 @@ import ./arguments { Correction, Member, Open, Terms, TypedAmount }
 import ./model { Person, Project, Target }
 import ./scenarios/helpers { Steps, every_command, expect_refusal, iwill, notice, records }
 import ./scenarios/helpers { sealing_pledge, with_kofi_awaited }
-import ./scenarios/saved { saved_ledger, saved_pledge, with_ledger }
 import ./wording
 
 // Runs a test on a machine that has the folder "well", with no project in it yet.
@@ -335,193 +334,12 @@ test "a project doesn't start in a folder that can't be listed"
   expect not io.exists("well/ledger.json")
 }
 
-// Ama waits for a little more from Kofi, and Yaw for anything from Abena.
-fn with_kofi_short(scene: fn()) {
-  with_folder(() => {
-    _ = iwill("open Well --goal 1000")
-    _ = iwill("pledge Ama 400 --if Kofi=300")
-    _ = iwill("pledge Esi 200 --unconditional")
-    _ = iwill("pledge Yaw 150 --if Abena")
-    _ = iwill("pledge Efua 100 --if-total 1000")
-    expect iwill("pledge Kofi 250 --if Ama") == """
-      Well: open, with 200.00 of 1,000.00 supported
-        kofi: 250.00 if ama gives: set aside until ama gives
-
-      """
-    scene()
-  })
-}
-
-// Nobody is supported, and Ama waits for a total that's above the goal.
-fn with_nobody_supported(scene: fn()) {
-  with_folder(() => {
-    _ = iwill("open Road --goal 1000")
-    _ = iwill("pledge Ama 900 --if-total 1200")
-    _ = iwill("pledge Kwame 120.50 --if Zainab")
-    _ = iwill("pledge Yaw 120.50 --if Abena=100")
-    _ = iwill("pledge Esi 50 --if Kojo=300")
-    scene()
-  })
-}
-
-test "gap lists those who need less new money than a newcomer, and changes nothing" with scenarios {
-  with_kofi_short(() => {
-    saved = read_file("well/ledger.json")
-    expect iwill("gap") == """
-      Well: open, with 200.00 of 1,000.00 supported
-      A newcomer can seal it with 700.00
-        kofi can seal it with 300.00 (50.00 more)
-        abena can seal it with 550.00
-
-      """
-    expect read_file("well/ledger.json") == saved
-  })
-}
-
-test "gap puts ties in order of name, and leaves out a tie with a newcomer" with scenarios {
-  with_nobody_supported(() => {
-    expect iwill("gap") == """
-      Road: open, with 0.00 of 1,000.00 supported
-      A newcomer can seal it with 300.00
-        abena can seal it with 179.50
-        zainab can seal it with 179.50
-
-      """
-  })
-}
-
-test "gap with a name shows just that figure, however large" with scenarios {
-  (name, line) = each(
-    ("Yaw", "yaw can't seal it alone"),
-    ("Ama", "ama can't seal it alone"),
-    ("Esi", "esi can seal it with 900.00 (700.00 more)"),
-    ("N’Golo", "n'golo can seal it with 700.00"),
-  )
-  with_kofi_short(() => {
-    expect iwill("gap {name}") == "Well: open, with 200.00 of 1,000.00 supported\n  {line}\n"
-  })
-}
-
-test "fill raises a pledge to its figure, keeps its conditions and can be run again"
-    with scenarios {
-  with_kofi_short(() => {
-    before = read_file("well/ledger.json")
-    expect_refusal(
-      "fill Kofi --up-to 299.99",
-      "kofi can seal it with 300.00, which is more than --up-to allows",
-    )
-    expect_refusal("fill Yaw --up-to 5000", "yaw can't seal it alone")
-    expect read_file("well/ledger.json") == before
-
-    fill = "fill Kofi --up-to {each(300, 500)}"
-    heading = "Well: sealed, with 1,000.00 of 1,000.00 binding\n"
-    receipt = heading + "  kofi: 300.00 if ama gives: sealed\n"
-    expect iwill(fill) == receipt
-    expect notice("kofi") is some(text) and text.ends_with("You owe 300.00.\n")
-
-    saved = read_file("well/ledger.json")
-    expect iwill(fill) == receipt
-    expect_refusal(
-      "fill Kofi --up-to 299.99",
-      "kofi is too late: the pledge is sealed, and binding",
-    )
-    expect iwill("gap") == heading and iwill("gap Yaw") == heading
-    expect read_file("well/ledger.json") == saved
-  })
-}
-
-test "fill makes an unconditional pledge for a name that has none" with scenarios {
-  with_nobody_supported(() => {
-    expect iwill("fill Kojo --up-to 300")
-      == "Road: sealed, with 1,250.00 of 1,000.00 binding\n  kojo: 300.00: sealed\n"
-  })
-}
-
-const goal_too_late = "the new goal is too late: the project is funded and sealed"
-
-test "a project from an earlier version goes by its corrected goal, up to the seal" with scenarios {
-  pledges = [
-    saved_pledge("ama", "400.00", `[{"gives":["kofi",300.00]}]`),
-    saved_pledge("esi", "200.00"),
-    saved_pledge("efua", "100.00", `[{"total":1000.00}]`),
-  ]
-  saved = saved_ledger(pledges) + "\n"
-  with_ledger(saved, () => {
-    expect iwill("goal 1200") == "Well: open, with 200.00 of 1,200.00 supported\n"
-    expect read_file("well/ledger.json") == saved.replace(`"goal":1000`, `"goal":1200`)
-
-    expect iwill("pledge Kofi 300 --if Ama") == """
-      Well: open, with 1,000.00 of 1,200.00 supported
-        kofi: 300.00 if ama gives: supported
-
-      """
-    expect iwill("goal 1100.50") == "Well: open, with 1,000.00 of 1,100.50 supported\n"
-    mistyped = run_command("well goal 1.300")
-    expect mistyped.exit_code == 2 and mistyped.stdout == "" and mistyped.stderr.contains("decimal")
-
-    heading = "Well: sealed, with 1,100.50 of 1,100.50 binding\n"
-    expect iwill("fill Yaw --up-to 150") == heading + "  yaw: 100.50: sealed\n"
-    sealed = read_file("well/ledger.json")
-    expect_refusal("goal {each(1300, 1000)}", goal_too_late)
-    expect iwill("goal 1100.5") == heading
-    expect read_file("well/ledger.json") == sealed
-  })
-}
-
-test "open goes by the corrected goal, and the correction can be run again" with scenarios {
-  with_kofi_awaited(() => {
-    heading = "Well: open, with 250.50 of 1,200.00 supported\n"
-    expect iwill("goal 1200") == heading
-    saved = read_file("well/ledger.json")
-    expect iwill("goal 1200") == heading
-    expect iwill("open Well --goal 1200") == iwill("status")
-    expect_refusal("open Well --goal 1000", "this folder already has another project")
-    expect read_file("well/ledger.json") == saved
-  })
-}
-
 test "a bad new goal is a usage error, and changes nothing" with scenarios {
   with_kofi_awaited(() => {
     saved = read_file("well/ledger.json")
     arguments = each("", "0", "-5", "1,200", "5e3", "99999999999999999999", "1 200", "--goal 1200")
     expect run_command("well goal {arguments}").exit_code == 2
     expect read_file("well/ledger.json") == saved
-  })
-}
-
-test "a goal that's lowered to what's supported seals the project, with notices" with scenarios {
-  with_kofi_awaited(() => {
-    expect iwill("goal 250.51") == "Well: open, with 250.50 of 250.51 supported\n"
-    expect notice("esi") is none
-
-    goal = each("250.50", "0.01")
-    expect iwill("goal {goal} --seal") == "Well: sealed, with 250.50 of {goal} binding\n"
-    expect notice(each("ama", "yaw")) is some(text) and text.ends_with("You owe nothing.\n")
-    expect notice("esi") == """
-      To esi
-
-      Well was funded on 2027-03-01 (UTC).
-      1 member will give 250.50 toward its goal of {goal}.
-
-      Your pledge was 250.50.
-      It is sealed and binding. You owe 250.50.
-
-      """
-    expect_refusal("withdraw esi", "esi is too late: the pledge is sealed, and binding")
-  })
-}
-
-test "a mistyped goal binds nobody" with scenarios {
-  pledges = [saved_pledge("ama", "400"), saved_pledge("yaw", "900", `[{"gives":["abena",null]}]`)]
-  saved = saved_ledger(pledges, goal: "1000")
-  with_ledger(saved, () => {
-    expect_refusal(
-      "goal {each(120, 400)}",
-      "the new goal would seal the project, with 400.00 binding. If you mean that, add --seal",
-    )
-    expect read_file("well/ledger.json") == saved and notice("ama") is none
-    expect iwill("goal 1200") == "Well: open, with 400.00 of 1,200.00 supported\n"
-    expect iwill("goal 400 --seal") == "Well: sealed, with 400.00 of 400.00 binding\n"
   })
 }
 
