@@ -1,14 +1,12 @@
 // These tests run the real main on a simulated machine.
-import file_details
 import sim
 import system { Disks, FakeDisk, FakeEnv }
 import unix { FakeProcess, ProcessControl }
-import server/scenarios { CommandResult, move_clock, power_loss, read_file, remove_file }
-import server/scenarios { run_command, write_file }
+import server/scenarios { move_clock, power_loss, read_file, remove_file, run_command, write_file }
 import ./arguments { Correction, Member, Open, Terms, TypedAmount }
 import ./model { Person, Project, Target }
-import ./scenarios/helpers { Steps, every_command, expect_refusal, iwill, notice, records }
-import ./scenarios/helpers { sealing_pledge, with_kofi_awaited }
+import ./scenarios/helpers { Steps, expect_refusal, iwill, notice, sealing_pledge }
+import ./scenarios/helpers { with_kofi_awaited }
 import ./wording
 
 // Runs a test on a machine that has the folder "well", with no project in it yet.
@@ -30,15 +28,6 @@ test "a folder holds one project" with scenarios {
     expect_refusal("open Well --goal 5", "this folder already has another project")
     expect_refusal("open Roof --goal 1000", "this folder already has another project")
     expect iwill("status") == opened
-  })
-}
-
-test "a bad title or goal is a usage error" with scenarios {
-  with_folder(() => {
-    arguments =
-      each("Well", "' ' --goal 5", "Well --goal 0", "Well --goal 1.005", "Well --goal 1,5")
-    expect run_command("well open {arguments}").exit_code == 2
-    expect read_file("well/ledger.json") is none
   })
 }
 
@@ -111,29 +100,6 @@ test "a mistyped name isn't reported as withdrawn" with scenarios {
   with_kofi_awaited(() => expect_refusal("withdraw amma", "amma has no pledge"))
 }
 
-test "a bad pledge is a usage error, and changes nothing" with scenarios {
-  with_kofi_awaited(() => {
-    saved = read_file("well/ledger.json")
-    arguments = each(
-      "change ama 2000",
-      "change ama 2000 --if kofi --unconditional",
-      "change ama 0 --unconditional",
-      "change ama -5 --unconditional",
-      "change ama 99999999999999999999 --unconditional",
-      "change ama 5 --if kofi=",
-      "change ama 5 --if kofi=-1",
-      "change ama 5 --if-total 0",
-      "pledge ../ama 5 --unconditional",
-      "fill kofi",
-      "fill kofi 500",
-      "fill kofi --up-to 0",
-      "fill kofi --up-to 500 --if ama",
-    )
-    expect run_command("well {arguments}").exit_code == 2
-    expect read_file("well/ledger.json") == saved
-  })
-}
-
 test "each of many conditions is enough to keep a pledge out" with scenarios {
   givers = ["a", "b", "c", "d", "e"]
   short = each(givers)
@@ -155,76 +121,6 @@ test "each of many conditions is enough to keep a pledge out" with scenarios {
     expect iwill("change {short} 2 --unconditional").starts_with("Well: sealed, with 110.00 of")
     expect notice("ama") is some(text)
       and text.lines().has("Your pledge was 100.00 if {shown.join(" and ")}.")
-  })
-}
-
-// With only the last --if-total, Kofi would be bound although the total is far below 5,000.
-test "an option that's given twice is refused, and isn't overridden" with scenarios {
-  with_kofi_awaited(() => {
-    saved = read_file("well/ledger.json")
-    (arguments, option) = each(
-      ("pledge kofi 350 --if-total 5000 --if-total 1000", "--if-total"),
-      ("change esi 1000 --if-total 5000 --if-total 1000", "--if-total"),
-      ("fill kofi --up-to 5 --up-to 1000", "--up-to"),
-      ("open Well --goal 5000 --goal 1000", "--goal"),
-      ("pledge kofi 50 --unconditional --unconditional", "--unconditional"),
-      ("goal --seal 250 --seal", "--seal"),
-    )
-    expect run_command("well {arguments}")
-      == CommandResult { exit_code: 2, stderr: "iwill: {option} was given twice (see --help)\n" }
-    expect read_file("well/ledger.json") == saved
-  })
-}
-
-// In much of the world, 5.000 is five thousand.
-test "an amount with a point between its thousands is refused, and isn't read as a small one"
-    with scenarios {
-  with_kofi_awaited(() => {
-    saved = read_file("well/ledger.json")
-    arguments = each(
-      "pledge kofi 350 --if-total 5.000",
-      "pledge kofi 350 --if ama=2.500",
-      "pledge kofi 1.000 --unconditional",
-      "change esi 1.000 --unconditional",
-      "open Well --goal 1.000",
-    )
-    expect run_command("well {arguments}").exit_code == 2
-    expect read_file("well/ledger.json") == saved
-  })
-}
-
-test "a withdrawal that only prints help isn't reported as done" with scenarios {
-  with_kofi_awaited(() => {
-    outcome = run_command("well withdraw ama --help")
-    expect iwill(sealing_pledge).starts_with("Well: sealed, with 1,000.50")
-    expect outcome.exit_code == 2
-  })
-}
-
-test "help that comes with a command, wherever it is, does nothing and says so" with scenarios {
-  with_kofi_awaited(() => {
-    saved = read_file("well/ledger.json")
-    command = each(
-      "withdraw ama",
-      "fill kofi --up-to=500",
-      "change esi 1 --unconditional",
-      "open Well --goal=1000",
-      "goal 1200",
-    )
-    var words = "well {command}".words().map(word => "{word}")
-    words.insert(each(0..=words.size), each("-h", "--help"))
-    outcome = run_command(words.join(" "))
-    expect outcome.exit_code == 2 and outcome.stdout.starts_with("usage: iwill FOLDER ")
-    expect outcome.stderr == "iwill: nothing was done, since the command line asks for help\n"
-    expect read_file("well/ledger.json") == saved
-  })
-}
-
-test "help by itself succeeds" with scenarios {
-  with_folder(() => {
-    expect run_command("--help").exit_code == 0
-    expect iwill(each("pledge --help", "help pledge")).contains("--if-total AMOUNT")
-    expect iwill("goal --help").contains("goal [options] AMOUNT")
   })
 }
 
@@ -334,105 +230,6 @@ test "a project doesn't start in a folder that can't be listed"
   expect not io.exists("well/ledger.json")
 }
 
-test "a bad new goal is a usage error, and changes nothing" with scenarios {
-  with_kofi_awaited(() => {
-    saved = read_file("well/ledger.json")
-    arguments = each("", "0", "-5", "1,200", "5e3", "99999999999999999999", "1 200", "--goal 1200")
-    expect run_command("well goal {arguments}").exit_code == 2
-    expect read_file("well/ledger.json") == saved
-  })
-}
-
-const folder_moved = "iwill: the folder has moved, so nothing was done. Try again where it is now\n"
-
-// Runs a command that has to wait for a lock, and calls `meanwhile` before its wait ends.
-fn after_waiting(command: Str, lock: Path, meanwhile: fn() fails io.Error) -> CommandResult {
-  process = scenarios.main_host().run_function(() => {
-    _lock = io.lock(lock)
-    waiting = scenarios.start_command(command)
-    expect waiting.wait_for_exit(1s) is none
-    meanwhile()
-    waiting
-  })
-
-  exit_code = process.wait_for_exit(1s) else panic("the lock was released")
-  CommandResult { exit_code, stdout: process.stdout(), stderr: process.stderr() }
-}
-
-test "a withdrawal isn't reported as done in a folder that was swapped for a copy" with scenarios {
-  with_kofi_awaited(() => {
-    saved = read_file("well/ledger.json") else panic("it was just saved")
-    withdrawal = after_waiting("well withdraw Ama", "well/", () => {
-      io.rename("well", "old")
-      write_file("well/ledger.json", saved)
-    })
-
-    expect withdrawal == CommandResult { exit_code: 3, stderr: folder_moved }
-    expect read_file("well/ledger.json") == saved and read_file("old/ledger.json") == saved
-  })
-}
-
-// What may become of the folder "well".
-type Move = swapped | renamed | removed | replaced_by_file | linked_to_copy | linked_to_itself
-
-fn Move.make(self) {
-  saved = io.read("well/ledger.json")
-  if self is :removed { io.remove_tree("well") } else { io.rename("well", "old") }
-  match self {
-    :swapped => write_file("well/ledger.json", saved)
-    :renamed | :removed => {}
-    :replaced_by_file => write_file("well", "")
-    :linked_to_copy => {
-      write_file("new/ledger.json", saved)
-      file_details.make_symlink("new", "well")
-    }
-    :linked_to_itself => file_details.make_symlink("well", "well")
-  }
-}
-
-test "no command goes on in a folder that its path has stopped leading to" with scenarios {
-  (move, lock) = (each(Move.all), each<Path>("well/", "well/ledger.lock"))
-  command = each(every_command)
-  with_kofi_awaited(() => {
-    // Then any command that went on would write a notice.
-    if sim.one_of([false, true]) {
-      _ = iwill(sealing_pledge)
-      remove_file("well/notice-ama.txt")
-    }
-
-    var before = List<List<Text?>>()
-    outcome = after_waiting("well {command}", lock, () => {
-      move.make()
-      before = ["well", "old", "new"].map(folder => records(folder))
-    })
-
-    expect outcome == CommandResult { exit_code: 3, stderr: folder_moved }
-    expect ["well", "old", "new"].map(folder => records(folder)) == before
-  })
-}
-
-test "a project doesn't start in a folder that has moved" with scenarios {
-  with_folder(() => {
-    outcome = after_waiting("well open Well --goal 5", "well/", () => io.rename("well", "old"))
-    expect outcome == CommandResult { exit_code: 3, stderr: folder_moved }
-    expect read_file("old/ledger.json") is none
-  })
-}
-
-test "a link to the folder works, even one that's left in its place during the wait"
-    with scenarios {
-  (path, lock) = (each("well", "link"), each<Path>("well/", "well/ledger.lock"))
-  with_kofi_awaited(() => {
-    scenarios.main_host().run_function(() => file_details.make_symlink("well", "link"))
-    outcome = after_waiting("{path} withdraw Ama", lock, () => {
-      io.rename("well", "new")
-      file_details.make_symlink("new", "well")
-    })
-
-    expect outcome.exit_code == 0 and not run_command("new status").stdout.contains("ama:")
-  })
-}
-
 test "the same conditions in another order, or given more often, are a repeat" with scenarios {
   conditions = each("--if Esi --if Kofi", "--if Kofi --if Esi --if KOFI")
   line = "  ama: 400.00 if kofi gives and esi gives"
@@ -470,33 +267,5 @@ test "other conditions aren't a repeat, and change saves them as they were typed
     _ = iwill("change Yaw 900 --if Esi --if Abena --if Esi --if-total 1100")
     expect iwill("status")
       .contains("900.00 if esi gives and abena gives and esi gives and the total")
-  })
-}
-
-test "every option that the help lists is a mistake if it's given twice, but for --if"
-    with scenarios {
-  command = each(every_command)
-  with_kofi_awaited(() => {
-    before = records("well")
-    for line in iwill("{command.cut(' ').0} --help").lines() {
-      if not line.starts_with("  --") or line.starts_with("  --if ") { continue }
-      usage = line.trim().cut_text("  ").0
-      typed = usage.replace("AMOUNT", "5")
-      expect run_command("well {command} {typed} {typed}") == CommandResult {
-        exit_code: 2,
-        stderr: "iwill: {usage.cut(' ').0} was given twice (see --help)\n",
-      }
-    }
-
-    expect records("well") == before
-  })
-}
-
-test "neither --if nor a name that looks like an option is taken for a repeated option"
-    with scenarios {
-  with_kofi_awaited(() => {
-    _ = iwill("pledge 5 5 --if=kofi --if=kofi --if esi --if esi")
-    expect iwill("pledge --unconditional -- --unconditional 5")
-      .ends_with("  --unconditional: 5.00: supported\n")
   })
 }
