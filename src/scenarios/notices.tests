@@ -1,6 +1,7 @@
 // The notices that are written at the seal, and again whenever one is missing.
 import server/scenarios { CommandResult, remove_file, run_command, write_file }
 import ./helpers { expect_notices, iwill, notice, sealing_pledge, with_kofi_awaited }
+import ./saved { saved_ledger, saved_pledge, with_ledger }
 
 test "everyone with a pledge gets a notice at the seal, and not before" with scenarios {
   with_kofi_awaited(() => {
@@ -84,6 +85,17 @@ test "a notice that can't be written undoes neither the seal nor the other notic
     expect refused.exit_code == 1
     expect refused.stderr
       == outcome.stderr + "iwill: ama is too late: the pledge is sealed, and binding\n"
+  })
+}
+
+test "a pledge gets its whole receipt even if a notice can't be written" with scenarios {
+  pledges = [saved_pledge("ama", "400", `[{"gives":["kofi",null]}]`)]
+  with_ledger(saved_ledger(pledges, goal: "1000") + "\n", () => {
+    write_file("well/notice-ama.txt/minutes.txt", "A folder is in the way.\n")
+    outcome = run_command("well pledge Kofi 600 --if Ama")
+    expect outcome.exit_code == 4 and outcome.stderr.contains("notice-ama.txt")
+    expect outcome.stdout
+      == "Well: sealed, with 1,000.00 of 1,000.00 binding\n  kofi: 600.00 if ama gives: sealed\n"
   })
 }
 

@@ -2,6 +2,7 @@
 import server/scenarios { read_file, remove_file, run_command, write_file }
 import ../main { with_folder }
 import ./helpers { expect_refusal, iwill, sealing_pledge, with_kofi_awaited }
+import ./saved { saved_ledger, saved_pledge, with_ledger }
 import ./saved
 
 test "a folder holds one project" with scenarios {
@@ -53,6 +54,17 @@ test "a seal that was edited to break a condition or miss the goal isn't believe
     write_file("well/ledger.json", saved.replace(from, to))
     outcome = run_command("well status")
     expect outcome.exit_code == 3
+      and outcome.stderr.contains("doesn't meet its conditions or the goal")
+  })
+}
+
+test "a seal that leaves out someone whom a member counts on isn't believed" with scenarios {
+  pledges = [saved_pledge("ama", "400", `[{"gives":["kofi",null]}]`), saved_pledge("esi", "600")]
+  seal = `,"seal":{"group":["ama","esi"],"at":"2027-01-09T12:00:00Z"}}`
+  with_ledger(saved_ledger(pledges, goal: "1000").trim_suffix("}") + seal + "\n", () => {
+    outcome = run_command("well status")
+    expect outcome.exit_code == 3 and outcome.stdout == ""
+    expect outcome.stderr.contains("damaged")
       and outcome.stderr.contains("doesn't meet its conditions or the goal")
   })
 }

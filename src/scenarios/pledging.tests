@@ -6,6 +6,7 @@ import ../model { Person, Project, Target }
 import ../names { Name }
 import ../wording
 import ./helpers { Steps, expect_refusal, iwill, notice, sealing_pledge, with_kofi_awaited }
+import ./saved { saved_ledger, saved_pledge, with_ledger }
 
 test "status says what each pledge is waiting for" with scenarios {
   with_kofi_awaited(() => {
@@ -55,6 +56,42 @@ test "a withdrawal lets down those who counted on it" with scenarios {
 
 test "a mistyped name isn't reported as withdrawn" with scenarios {
   with_kofi_awaited(() => expect_refusal("withdraw amma", "amma has no pledge"))
+}
+
+test "a drive with another account's pledge in it goes on to the seal" with scenarios {
+  pledges = [
+    saved_pledge("ama", "400", `[{"gives":["kofi",300]}]`),
+    saved_pledge("kofi", "250", `[{"gives":["ama",null]}]`),
+    saved_pledge("esi", "200", account: 4242),
+    saved_pledge("efua", "100", `[{"total":1000}]`),
+    saved_pledge("yaw", "900", `[{"gives":["abena",null]},{"gives":["esi",null]}]`),
+  ]
+  with_ledger(saved_ledger(pledges, goal: "1000") + "\n", () => {
+    expect iwill("status") == """
+      Well: open, with 200.00 of 1,000.00 supported
+        ama: 400.00 if kofi gives at least 300.00: set aside until kofi gives at least 300.00
+        efua: 100.00 if the total reaches 1,000.00: set aside until the total reaches 1,000.00
+        esi: 200.00: supported
+        kofi: 250.00 if ama gives: set aside until ama gives
+        yaw: 900.00 if abena gives and esi gives: set aside until abena gives
+
+      """
+    expect_refusal(
+      "withdraw Esi",
+      "esi has a pledge from another account, and only that one can alter it",
+    )
+    expect_refusal("pledge Adjoa 300 --if Adjoa", "adjoa can't be named in their own conditions")
+
+    heading = "Well: sealed, with 1,000.00 of 1,000.00 binding\n"
+    expect iwill("change Kofi 300 --if Ama=400")
+      == heading + "  kofi: 300.00 if ama gives at least 400.00: sealed\n"
+    expect iwill("withdraw Yaw")
+      == heading + "  yaw: 900.00 if abena gives and esi gives: not counted\n"
+    expect_refusal(
+      "pledge Abena 50 --unconditional",
+      "abena is too late: the project was funded and sealed without this pledge",
+    )
+  })
 }
 
 test "each of many conditions is enough to keep a pledge out" with scenarios {
