@@ -1,11 +1,7 @@
 import random
 import ./ledger { Ledger }
 import ./model { Offer, Person, Target }
-import ./pledges { Condition, Pledge }
-
-fn pledge(name: Name, amount: Amount, conditions: [Condition] = []) -> (Name, Pledge) {
-  (name, Pledge { amount, conditions, account: 0 })
-}
+import ./pledges { Condition, Pledge, pledge }
 
 test "a figure may be above the shortfall, if that brings others in" {
   pledges = Map.of_pairs([pledge("a", 90, [:total(120)]), pledge("b", 5, [:gives("c", 28)])])

@@ -1,9 +1,5 @@
 import ./model { Offer }
-import ./pledges { Pledge }
-
-fn pledge(name: Name, amount: Amount, conditions: [Condition] = []) -> (Name, Pledge) {
-  (name, Pledge { amount, conditions, account: 0 })
-}
+import ./pledges { Pledge, pledge }
 
 fn members(offers: [(Name, Pledge)]) -> List<Name> {
   largest_group(Map.of_pairs(offers)).keys().sorted()
