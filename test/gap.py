@@ -1,21 +1,11 @@
 #!/usr/bin/env python3
 """Times `gap` on drives of 1,000 pledges, and checks that no command waits for its figures."""
-import json
-import os
 import random
 import subprocess
 import time
 from pathlib import Path
 
-PROGRAM = os.environ["PROGRAM"]
-
-
-def project(folder, goal, offers):
-    pledges = {f"member {i}": {"amount": amount, "conditions": conditions, "account": os.geteuid()}
-               for i, (amount, conditions) in enumerate(offers)}
-    os.mkdir(folder)
-    ledger = {"title": "Well", "goal": goal, "pledges": pledges}
-    Path(folder, "ledger.json").write_text(json.dumps(ledger))
+from helpers import PROGRAM, project
 
 
 def iwill(*arguments):
@@ -53,7 +43,7 @@ def cousins(size):
     return [(100, [{"gives": [f"cousin {i}", None]}]) for i in range(size)]
 
 
-project("mixed", 200_000, mixed(1_000))
+project("mixed", 200_000, mixed(1_000), prefix="member ")
 assert len(timed_gap("mixed")) > 50
 
 project("cousins", 1_000, cousins(1_000))

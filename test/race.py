@@ -7,49 +7,51 @@ import time
 from concurrent.futures import ThreadPoolExecutor
 from pathlib import Path
 
-PROGRAM = os.environ["PROGRAM"]
+from helpers import PROGRAM
+
 MEMBERS = [f"m{number}" for number in range(12)]
 GOAL = 60
 KILLED = -9
 
 
-def run(folder, *arguments, kill_after=None):
+def run(folder, *arguments, may_be_killed=False):
     process = subprocess.Popen([PROGRAM, folder, *arguments], stdout=subprocess.DEVNULL,
                                stderr=subprocess.PIPE, text=True)
-    if kill_after is not None:
-        time.sleep(kill_after)
+    if may_be_killed and random.random() < 0.15:
+        time.sleep(random.uniform(0, 0.02))
         process.kill()
     _, errors = process.communicate()
     assert process.returncode in (0, 1, KILLED), errors
     return process.returncode
 
 
+def race(folder, goal, act, racers):
+    """Opens a project and calls `act` for all racers at once. Returns its results, and `status`."""
+    os.mkdir(folder)
+    assert run(folder, "open", "Well", "--goal", str(goal)) == 0
+    with ThreadPoolExecutor(len(racers)) as pool:
+        told = dict(zip(racers, pool.map(act, racers)))
+
+    headline, *lines = subprocess.check_output([PROGRAM, folder, "status"], text=True).splitlines()
+    return told, headline, lines
+
+
 def partner(name):
     return MEMBERS[MEMBERS.index(name) ^ 1]
 
 
-def change_mind(folder, name):
-    """Pledges, perhaps withdraws, and returns the exit codes. It's None for no withdrawal."""
-    def kill_after():
-        return random.uniform(0, 0.02) if random.random() < 0.15 else None
+def race_to_seal(folder):
+    """Each member pledges 10 if their partner gives, and may then withdraw."""
+    def act(name):
+        pledged = run(folder, "pledge", name, "10", "--if", partner(name), may_be_killed=True)
+        if random.random() < 0.6:
+            return pledged, None
+        return pledged, run(folder, "withdraw", name, may_be_killed=True)
 
-    pledged = run(folder, "pledge", name, "10", "--if", partner(name), kill_after=kill_after())
-    if random.random() < 0.6:
-        return pledged, None
-    return pledged, run(folder, "withdraw", name, kill_after=kill_after())
-
-
-def race(folder):
-    os.mkdir(folder)
-    assert run(folder, "open", "Well", "--goal", str(GOAL)) == 0
-    with ThreadPoolExecutor(len(MEMBERS)) as pool:
-        told = dict(zip(MEMBERS, pool.map(lambda name: change_mind(folder, name), MEMBERS)))
-
-    headline, *lines = subprocess.check_output([PROGRAM, folder, "status"], text=True).splitlines()
+    told, headline, lines = story = race(folder, GOAL, act, MEMBERS)
     listed = {line.split(":")[0].strip() for line in lines}
     sealed = {line.split(":")[0].strip() for line in lines if line.endswith(": sealed")}
     notices = {path.stem[len("notice-"):]: path.read_text() for path in Path(folder).glob("notice-*")}
-    story = (told, headline, lines)
 
     for name, (pledged, withdrew) in told.items():
         assert withdrew != 0 or name not in sealed, story
@@ -68,29 +70,18 @@ def race(folder):
     return True
 
 
-seals = sum(race(f"race{number}") for number in range(40))
-print(f"{seals} of 40 races ended in a seal")
-
-
 def race_to_fill(folder):
     """Half of the members each pledge 5, while the others try to close the gap with 45 at most."""
     def act(name):
         if name in fillers:
             time.sleep(random.uniform(0, 0.05))
-            kill_after = random.uniform(0, 0.02) if random.random() < 0.15 else None
-            return run(folder, "fill", name, "--up-to", "45", kill_after=kill_after)
+            return run(folder, "fill", name, "--up-to", "45", may_be_killed=True)
         return run(folder, "pledge", name, "5", "--unconditional")
 
     fillers = MEMBERS[::2]
-    os.mkdir(folder)
-    assert run(folder, "open", "Well", "--goal", str(GOAL)) == 0
-    with ThreadPoolExecutor(len(MEMBERS)) as pool:
-        told = dict(zip(MEMBERS, pool.map(act, MEMBERS)))
-
-    headline, *lines = subprocess.check_output([PROGRAM, folder, "status"], text=True).splitlines()
+    told, headline, lines = story = race(folder, GOAL, act, MEMBERS)
     amounts = {line.split(":")[0].strip(): float(line.split(":")[1]) for line in lines}
     filled = [name for name in fillers if name in amounts]
-    story = (told, headline, lines)
     assert all(code == KILLED or (code == 0) == (name in amounts) for name, code in told.items()), story
     if not filled:
         assert "open" in headline, story
@@ -101,26 +92,16 @@ def race_to_fill(folder):
     return True
 
 
-fills = sum(race_to_fill(f"fill{number}") for number in range(20))
-print(f"{fills} of 20 races ended in a fill")
-
-
 def race_to_correct(folder):
     """Each member pledges 10, while two people lower the goal, and only 60 can be reached."""
     def act(arguments):
         time.sleep(random.uniform(0, 0.05))
-        may_be_killed = arguments[0] == "goal" and random.random() < 0.15
-        return run(folder, *arguments, kill_after=random.uniform(0, 0.02) if may_be_killed else None)
+        return run(folder, *arguments, may_be_killed=arguments[0] == "goal")
 
     commands = [("goal", "500"), ("goal", "60", "--seal")]
     commands += [("pledge", name, "10", "--unconditional") for name in MEMBERS]
-    os.mkdir(folder)
-    assert run(folder, "open", "Well", "--goal", "1000") == 0
-    with ThreadPoolExecutor(len(commands)) as pool:
-        high, low, *pledged = pool.map(act, commands)
-
-    headline, *lines = subprocess.check_output([PROGRAM, folder, "status"], text=True).splitlines()
-    story = (high, low, pledged, headline, lines)
+    told, headline, lines = story = race(folder, 1000, act, commands)
+    high, low, *pledged = told.values()
     is_sealed = headline.startswith("Well: sealed")
     accepted = sorted(name for name, code in zip(MEMBERS, pledged) if code == 0)
     standing = "sealed" if is_sealed else "supported"
@@ -136,6 +117,12 @@ def race_to_correct(folder):
         assert high != 1, story
     return is_sealed
 
+
+seals = sum(race_to_seal(f"race{number}") for number in range(40))
+print(f"{seals} of 40 races ended in a seal")
+
+fills = sum(race_to_fill(f"fill{number}") for number in range(20))
+print(f"{fills} of 20 races ended in a fill")
 
 corrections = sum(race_to_correct(f"goal{number}") for number in range(20))
 print(f"{corrections} of 20 races ended in a seal at the lower goal")
