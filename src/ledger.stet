@@ -55,6 +55,13 @@ pub spec fn Request.account(self) -> Int {
   }
 }
 
+fn Request.is_from(self, owner: Int) -> Bool {
+  match self {
+    :add(pledge) | :change(pledge) => pledge.account == owner
+    :withdraw(account) | :fill(_, account) => account == owner
+  }
+}
+
 pub type Refusal =
   | already_pledged
   | old_spelling(Name)
@@ -230,19 +237,14 @@ pub fn Ledger.apply(edit self, name: Name, request: Request, now: Moment) {
     names.is_old_spelling_of(saved, name) and (old @pledges).has(saved) and (old @seal) is none
   }
 
-  if @refusal(name, request) is some(reason) { fail reason }
-  if @seal is not none { return }
+  if @seal is some(seal) {
+    @decide_after_seal(seal, name, request)
+    return
+  }
 
-  match request {
-    :add(pledge) => if not @pledges.has(name) { @pledges[name] = pledge }
-    :change(pledge) => @pledges[name] = pledge
-    :withdraw(_) => _ = @pledges.swap_remove(name)
-    :fill(limit, account) => {
-      figure = figures.figure(@pledges, @goal, name) else fail Refusal.no_figure
-      if figure > limit { fail Refusal.over_limit(figure) }
-      conditions = @pledges.get(name)?.conditions else []
-      @pledges[name] = Pledge { amount: figure, conditions, account }
-    }
+  match @decide_before_seal(name, request) {
+    some(pledge) => @pledges[name] = pledge
+    none => _ = @pledges.swap_remove(name)
   }
 
   prove if @pledges.get(name) is some(pledge)
@@ -259,6 +261,61 @@ pub fn Ledger.apply(edit self, name: Name, request: Request, now: Moment) {
   }
 
   @seal = seal_if_funded(@pledges, @goal, now)
+}
+
+// Returns the pledge that the request leaves this name with, or fails with the first reason to
+// refuse it.
+fn Ledger.decide_before_seal(self, name: Name, request: Request) -> Pledge? {
+  current = @pledges.get(name)
+  if request is :change(pledge) and pledge.names(name) { fail Refusal.depends_on_self }
+
+  // A pledge under an old spelling mustn't be doubled, or taken for no pledge. It stops `fill` even
+  // beside a plain one, since both would be sealed and the limit would cover just one.
+  if (current is none or request is :fill(_, _))
+      and any_old_spelling(@pledges, name) is some(saved) {
+    fail Refusal.old_spelling(saved)
+  }
+
+  if request is :add(pledge) and pledge.names(name) { fail Refusal.depends_on_self }
+  if current is none and request is :change(_) | :withdraw(_) { fail Refusal.no_pledge }
+  if current is some(saved) and not request.is_from(saved.account) { fail Refusal.other_account }
+
+  match request {
+    :add(pledge) => {
+      saved = current else return pledge
+      if not pledge.repeats(saved) { fail Refusal.already_pledged }
+      saved
+    }
+    :change(pledge) => pledge
+    :withdraw(_) => none
+    :fill(limit, account) => {
+      figure = figures.figure(@pledges, @goal, name) else fail Refusal.no_figure
+      if figure > limit { fail Refusal.over_limit(figure) }
+      Pledge { amount: figure, conditions: current?.conditions else [], account }
+    }
+  }
+}
+
+// Nothing can change any more, so this fails unless the request asks for what's already so.
+fn Ledger.decide_after_seal(self, seal: Seal, name: Name, request: Request) {
+  if seal.group.has(name) {
+    sealed = @pledges[name]
+    is_repeat = match request {
+      :add(pledge) | :change(pledge) => pledge.repeats(sealed)
+      :withdraw(_) => false
+      :fill(limit, account) => sealed.account == account and sealed.amount <= limit
+    }
+
+    if not is_repeat { fail Refusal.sealed }
+  } else if request is :withdraw(account) and @pledges.get(name) is some(set_aside) {
+    if set_aside.account != account { fail Refusal.other_account }
+  } else if seal.group.any(saved => names.is_old_spelling_of(saved, name)) {
+    fail Refusal.sealed
+  } else if request is :withdraw(_) {
+    fail Refusal.no_pledge
+  } else {
+    fail Refusal.closed
+  }
 }
 
 // Replaces the goal, or fails with a Refusal. The pledges may already fund a lower one. A funded
@@ -319,59 +376,4 @@ fn seal_if_funded(pledges: Pledges, goal: Amount, now: Moment) -> Seal? {
   // No group gives more than the largest, so there's no need to try any other.
   proof support.largest_gives_most(pledges, group)
   if search.total_of(pledges, group) >= goal.units { Seal { group, at: now } } else { none }
-}
-
-fn Ledger.refusal(self, name: Name, request: Request) -> Refusal? {
-  match request {
-    :add(pledge) => @refusal_to_set(name, pledge, is_new: true)
-    :change(pledge) => @refusal_to_set(name, pledge, is_new: false)
-    :fill(limit, account) => @refusal_to_fill(name, limit, account)
-    :withdraw(account) => {
-      current = @pledges.get(name) else return @old_pledge_refusal(name) else :no_pledge
-      if @binds(name) {
-        :sealed
-      } else if current.account != account {
-        :other_account
-      } else {
-        none
-      }
-    }
-  }
-}
-
-// What a member is told in place of being out, if a pledge under an old spelling can bind them.
-fn Ledger.old_pledge_refusal(self, name: Name) -> Refusal? {
-  seal = @seal else return :old_spelling(try any_old_spelling(@pledges, name))
-  if seal.group.any(saved => names.is_old_spelling_of(saved, name)) { :sealed } else { none }
-}
-
-fn Ledger.refusal_to_set(self, name: Name, pledge: Pledge, is_new: Bool) -> Refusal? {
-  if @seal is not none {
-    if not @binds(name) { return @old_pledge_refusal(name) else :closed }
-    return if pledge.repeats(@pledges[name]) { none } else { :sealed }
-  }
-
-  if is_new and only_old_spelling(@pledges, name) is some(saved) { return :old_spelling(saved) }
-  if pledge.names(name) { return :depends_on_self }
-  current = @pledges.get(name)
-    else return if is_new { none } else { @old_pledge_refusal(name) else :no_pledge }
-  if current.account != pledge.account { return :other_account }
-  if is_new and not pledge.repeats(current) { :already_pledged } else { none }
-}
-
-// The reasons that don't depend on the name's figure.
-fn Ledger.refusal_to_fill(self, name: Name, limit: Amount, account: Int) -> Refusal? {
-  if @seal is not none {
-    if not @binds(name) { return @old_pledge_refusal(name) else :closed }
-    pledge = @pledges[name]
-    return if pledge.account == account and pledge.amount <= limit { none } else { :sealed }
-  }
-
-  // An old pledge would be sealed beside the plain one, and the limit wouldn't cover it.
-  if any_old_spelling(@pledges, name) is some(saved) { return :old_spelling(saved) }
-  if @pledges.get(name) is some(current) and current.account != account {
-    :other_account
-  } else {
-    none
-  }
 }
