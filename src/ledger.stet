@@ -1,5 +1,7 @@
 // A project and its pledges. Every change searches for a group, and seals it if it funds the
 // project.
+part ledger_terms
+
 import json { Json }
 import ./figures
 import ./money { Amount, Total }
@@ -48,13 +50,6 @@ pub type Request =
   | withdraw(account: Int)
   | fill(limit: Amount, account: Int)
 
-pub spec fn Request.account(self) -> Int {
-  match self {
-    :add(pledge) | :change(pledge) => pledge.account
-    :withdraw(account) | :fill(_, account) => account
-  }
-}
-
 fn Request.is_from(self, owner: Int) -> Bool {
   match self {
     :add(pledge) | :change(pledge) => pledge.account == owner
@@ -102,79 +97,31 @@ pub fn Ledger.new(title: Title, goal: Amount) -> Ledger {
 // Returns whether this member's pledge is binding.
 pub fn Ledger.binds(self, name: Name) -> Bool { @seal is some(seal) and seal.group.has(name) }
 
-// This name has a pledge, under any spelling, that's binding or may yet be.
-spec fn Ledger.can_bind(self, name: Name) -> Bool {
-  any saved, _ in @pledges {
-    (saved == name or names.is_old_spelling_of(saved, name)) and (@seal is none or @binds(saved))
-  }
-}
-
 // Carries out a member's request, or fails with a Refusal. Asking for what's already so succeeds,
 // so that a command that was interrupted can be run again.
 pub fn Ledger.apply(edit self, name: Name, request: Request, now: Moment) {
-  claim if fails { identical(self, old self) }
-  claim @title == old @title and @goal == old @goal
-
-  // A request that succeeds has taken effect, and a withdrawn pledge isn't in the seal. A repeat
-  // leaves the pledge as it was saved, but until the seal, `change` saves what was typed.
-  claim if succeeds {
-    match request {
-      :add(pledge) => @pledges.get(name) is some(saved)
-        and is_same_promise(saved, pledge)
-        and saved == ((old @pledges).get(name) else pledge)
-      :change(pledge) => @pledges.get(name) is some(saved)
-        and is_same_promise(saved, pledge)
-        and if (old @seal) is none { saved == pledge }
-      :withdraw(_) => if @seal is some(seal) {
-        not seal.group.has(name)
-      } else {
-        not @pledges.has(name)
-      }
-      :fill(limit, account) =>
-        @pledges.get(name) is some(pledge) and pledge.amount <= limit and pledge.account == account
-    }
-  }
-
   // It touches nobody else's pledge, nor one that another account made.
+  claim @title == old @title and @goal == old @goal
   claim every other: Name {
     other == name or @pledges.get(other) == (old @pledges).get(other)
   }
 
   claim if (old @pledges).get(name) is some(current) and current.account != request.account() {
-    fails or identical(self, old self)
+    identical(self, old self)
   }
 
-  // It seals the largest group, and leaves the project open only if no group at all could fund it.
-  claim if succeeds and (old @seal) is none {
-    if @seal is some(seal) {
-      supports_itself(@pledges, seal.group)
-        and leaves_nobody_out(@pledges, seal.group)
-        and given(@pledges, seal.group) >= @goal.units
-    } else {
-      nobody_can_fund(@pledges, @goal)
-    }
+  // It's refused only when it should be. Then it changes nothing, and the reason is true.
+  claim if (old @seal) is none { succeeds == (old self).allows(name, request) }
+  claim if (old @seal) is not none and request is not :withdraw(_) {
+    succeeds == (old self).has_sealed(name, request)
   }
 
-  // Until the seal, nobody is stuck with a pledge or kept from making one. `add` never replaces a
-  // different pledge or doubles one under an old spelling, and `change` never brings back one that
-  // was withdrawn.
-  claim if (old @seal) is none {
-    spec current = (old @pledges).get(name)
-    spec is_mine = current is some(pledge) and pledge.account == request.account()
-    spec is_free = current is none and only_old_spelling(old @pledges, name) is none
-    match request {
-      :add(pledge) => succeeds
-        == ((is_free or (current is some(saved) and is_same_promise(saved, pledge)))
-          and not depends_on(pledge, name))
-      :change(pledge) => succeeds == (is_mine and not depends_on(pledge, name))
-      :withdraw(_) => succeeds == is_mine
-      :fill(limit, _) => succeeds
-        == ((is_free or is_mine)
-          and any_old_spelling(old @pledges, name) is none
-          and figures.figure(old @pledges, @goal, name) is some(figure)
-          and figure <= limit)
-    }
-  }
+  claim if fails { identical(self, old self) }
+  claim if fails Refusal(reason) { (old self).bears_out(reason, name) }
+
+  // Otherwise it takes effect, and a group that funds the project is sealed at once.
+  claim if succeeds { @has_carried_out(name, request, was: old self) }
+  claim if succeeds and (old @seal) is none { @is_sealed_if_funded() }
 
   // Figures are defined by `would_seal`. This says that it's what really happens to a pledge that's
   // made, or changed only in its amount.
@@ -184,57 +131,6 @@ pub fn Ledger.apply(edit self, name: Name, request: Request, now: Moment) {
       and pledge.conditions == conditions_of(old @pledges, name) {
     @binds(name) == would_seal(old @pledges, @goal, name, pledge.amount.units)
       and if nobody_can_fund(old @pledges, @goal) { @binds(name) == (@seal is not none) }
-  }
-
-  // `fill` binds me, on the conditions that I had, and for no more than it takes.
-  claim if succeeds and request is :fill(_, _) {
-    @binds(name)
-      and @pledges[name].conditions == conditions_of(old @pledges, name)
-      and if (old @seal) is none {
-        figures.is_figure_of(old @pledges, @goal, name, @pledges[name].amount)
-      }
-  }
-
-  // The seal that `fill` makes doesn't bind me a second time, under an old spelling.
-  claim if succeeds and request is :fill(_, _) and (old @seal) is none {
-    every other: Name {
-      if @binds(other) { not names.is_old_spelling_of(other, name) }
-    }
-  }
-
-  // It tells the truth when it's refused, and it can be run again after the seal.
-  claim if fails Refusal.no_figure { figures.is_figure_of(old @pledges, @goal, name, none) }
-  claim if fails Refusal.over_limit(figure) {
-    figures.is_figure_of(old @pledges, @goal, name, figure)
-  }
-
-  claim if request is :fill(limit, account) and (old @seal) is some(seal) {
-    succeeds
-      == (seal.group.has(name)
-        and @pledges[name].amount <= limit
-        and @pledges[name].account == account)
-  }
-
-  // So can `pledge` and `change`.
-  claim if (old @seal) is some(seal) and request is :add(pledge) | :change(pledge) {
-    succeeds == (seal.group.has(name) and is_same_promise(@pledges[name], pledge))
-  }
-
-  // After the seal, a pledge is only acknowledged if it's binding. A refusal that says whether it
-  // is, is right.
-  claim if (old @seal) is some(seal) and succeeds and request is not :withdraw(_) {
-    seal.group.has(name)
-  }
-
-  claim if fails Refusal.sealed { (old @seal) is not none and (old self).can_bind(name) }
-  claim if fails Refusal.closed { (old @seal) is some(seal) and not seal.group.has(name) }
-
-  // Nobody is told that they're out while a pledge can bind them.
-  claim if (fails Refusal.no_pledge) or (fails Refusal.closed) { not (old self).can_bind(name) }
-
-  // A spelling that they're told to withdraw is theirs, has a pledge and isn't sealed.
-  claim if fails Refusal.old_spelling(saved) {
-    names.is_old_spelling_of(saved, name) and (old @pledges).has(saved) and (old @seal) is none
   }
 
   if @seal is some(seal) {
@@ -341,15 +237,7 @@ pub fn Ledger.correct_goal(edit self, goal: Amount, may_seal: Bool, now: Moment)
 
   // Nobody is bound by a group that falls short of the new goal, and no group that funds it is left
   // waiting.
-  claim if succeeds and (old @seal) is none {
-    if @seal is some(seal) {
-      supports_itself(@pledges, seal.group)
-        and leaves_nobody_out(@pledges, seal.group)
-        and given(@pledges, seal.group) >= goal.units
-    } else {
-      nobody_can_fund(@pledges, goal)
-    }
-  }
+  claim if succeeds and (old @seal) is none { @is_sealed_if_funded() }
 
   // A dearer quote never binds anyone, and nor does running the command again.
   claim if (old @seal) is none and nobody_can_fund(old @pledges, old @goal) and goal >= old @goal {
