@@ -57,35 +57,37 @@ fn Request.is_from(self, owner: Int) -> Bool {
   }
 }
 
+// Why the ledger won't carry out a member's request, or take a new goal.
 pub type Refusal =
-  | already_pledged
-  | old_spelling(Name)
-  | no_pledge
-  | other_account
-  | depends_on_self
-  | no_figure
-  | over_limit(figure: Amount)
-  | sealed
-  | closed
+  | already_pledged(Name)
+  | old_spelling(Name, saved: Name)
+  | no_pledge(Name)
+  | other_account(Name)
+  | depends_on_self(Name)
+  | no_figure(Name)
+  | over_limit(Name, figure: Amount)
+  | sealed(Name)
+  | closed(Name)
   | goal_sealed
   | goal_would_seal(binding: Total)
 
-// These words follow the member's name, or "the new goal".
 pub fn Refusal.message(self) -> Text {
   match self {
-    :already_pledged => "already has a different pledge. Use `change` to replace it"
-    :old_spelling(saved) => "has a pledge under the old spelling {saved}, so withdraw that first"
-    :no_pledge => "has no pledge"
-    :other_account => "has a pledge from another account, and only that one can alter it"
-    :depends_on_self => "can't be named in their own conditions"
-    :no_figure => "can't seal it alone"
-    :over_limit(figure) =>
-      "can seal it with {money.show(figure)}, which is more than --up-to allows"
-    :sealed => "is too late: the pledge is sealed, and binding"
-    :closed => "is too late: the project was funded and sealed without this pledge"
-    :goal_sealed => "is too late: the project is funded and sealed"
+    :already_pledged(name) => "{name} already has a different pledge. Use `change` to replace it"
+    :old_spelling(name, saved) =>
+      "{name} has a pledge under the old spelling {saved}, so withdraw that first"
+    :no_pledge(name) => "{name} has no pledge"
+    :other_account(name) =>
+      "{name} has a pledge from another account, and only that one can alter it"
+    :depends_on_self(name) => "{name} can't be named in their own conditions"
+    :no_figure(name) => "{name} can't seal it alone"
+    :over_limit(name, figure) =>
+      "{name} can seal it with {money.show(figure)}, which is more than --up-to allows"
+    :sealed(name) => "{name} is too late: the pledge is sealed, and binding"
+    :closed(name) => "{name} is too late: the project was funded and sealed without this pledge"
+    :goal_sealed => "the new goal is too late: the project is funded and sealed"
     :goal_would_seal(binding) =>
-      "would seal the project, with {money.show_total(binding)} binding. "
+      "the new goal would seal the project, with {money.show_total(binding)} binding. "
         + "If you mean that, add --seal"
   }
 }
@@ -117,7 +119,7 @@ pub fn Ledger.apply(edit self, name: Name, request: Request, now: Moment) {
   }
 
   claim if fails { identical(self, old self) }
-  claim if fails Refusal(reason) { (old self).bears_out(reason, name) }
+  claim if fails Refusal(reason) { reason.member() == name and (old self).bears_out(reason) }
 
   // Otherwise it takes effect, and a group that funds the project is sealed at once.
   claim if succeeds { @has_carried_out(name, request, was: old self) }
@@ -163,30 +165,32 @@ pub fn Ledger.apply(edit self, name: Name, request: Request, now: Moment) {
 // refuse it.
 fn Ledger.decide_before_seal(self, name: Name, request: Request) -> Pledge? {
   current = @pledges.get(name)
-  if request is :change(pledge) and pledge.names(name) { fail Refusal.depends_on_self }
+  if request is :change(pledge) and pledge.names(name) { fail Refusal.depends_on_self(name) }
 
   // A pledge under an old spelling mustn't be doubled, or taken for no pledge. It stops `fill` even
   // beside a plain one, since both would be sealed and the limit would cover just one.
   if (current is none or request is :fill(_, _))
       and any_old_spelling(@pledges, name) is some(saved) {
-    fail Refusal.old_spelling(saved)
+    fail Refusal.old_spelling(name, saved)
   }
 
-  if request is :add(pledge) and pledge.names(name) { fail Refusal.depends_on_self }
-  if current is none and request is :change(_) | :withdraw(_) { fail Refusal.no_pledge }
-  if current is some(saved) and not request.is_from(saved.account) { fail Refusal.other_account }
+  if request is :add(pledge) and pledge.names(name) { fail Refusal.depends_on_self(name) }
+  if current is none and request is :change(_) | :withdraw(_) { fail Refusal.no_pledge(name) }
+  if current is some(saved) and not request.is_from(saved.account) {
+    fail Refusal.other_account(name)
+  }
 
   match request {
     :add(pledge) => {
       saved = current else return pledge
-      if not pledge.repeats(saved) { fail Refusal.already_pledged }
+      if not pledge.repeats(saved) { fail Refusal.already_pledged(name) }
       saved
     }
     :change(pledge) => pledge
     :withdraw(_) => none
     :fill(limit, account) => {
-      figure = figures.figure(@pledges, @goal, name) else fail Refusal.no_figure
-      if figure > limit { fail Refusal.over_limit(figure) }
+      figure = figures.figure(@pledges, @goal, name) else fail Refusal.no_figure(name)
+      if figure > limit { fail Refusal.over_limit(name, figure) }
       Pledge { amount: figure, conditions: current?.conditions else [], account }
     }
   }
@@ -202,15 +206,15 @@ fn Ledger.decide_after_seal(self, seal: Seal, name: Name, request: Request) {
       :fill(limit, account) => sealed.account == account and sealed.amount <= limit
     }
 
-    if not is_repeat { fail Refusal.sealed }
+    if not is_repeat { fail Refusal.sealed(name) }
   } else if request is :withdraw(account) and @pledges.get(name) is some(set_aside) {
-    if set_aside.account != account { fail Refusal.other_account }
+    if set_aside.account != account { fail Refusal.other_account(name) }
   } else if seal.group.any(saved => names.is_old_spelling_of(saved, name)) {
-    fail Refusal.sealed
+    fail Refusal.sealed(name)
   } else if request is :withdraw(_) {
-    fail Refusal.no_pledge
+    fail Refusal.no_pledge(name)
   } else {
-    fail Refusal.closed
+    fail Refusal.closed(name)
   }
 }
 

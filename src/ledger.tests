@@ -32,8 +32,8 @@ test "a withdrawn pledge isn't counted, and a change doesn't bring it back" {
   var ledger = Ledger.new("Well", 100)
   ledger.ask("ama", :add(offer(60)))
   ledger.ask("ama", :withdraw(0))
-  expect ledger.ask("ama", :change(offer(70))) fails :no_pledge
-  expect ledger.ask("ama", :withdraw(0)) fails :no_pledge
+  expect ledger.ask("ama", :change(offer(70))) fails :no_pledge("ama")
+  expect ledger.ask("ama", :withdraw(0)) fails :no_pledge("ama")
   ledger.ask("kofi", :add(offer(40)))
   expect ledger.seal is none
 }
@@ -42,19 +42,19 @@ test "a pledge isn't replaced by accident, or from another account" {
   var ledger = Ledger.new("Well", 100)
   ledger.ask("ama", :add(offer(60)))
   ledger.ask("ama", :add(offer(60)))
-  expect ledger.ask("ama", :add(offer(70))) fails :already_pledged
-  expect ledger.ask("ama", :change(offer(70, [:gives("ama", none)]))) fails :depends_on_self
-  expect ledger.ask("ama", :change(Pledge { ..offer(70), account: 7 })) fails :other_account
-  expect ledger.ask("ama", :withdraw(7)) fails :other_account
+  expect ledger.ask("ama", :add(offer(70))) fails :already_pledged("ama")
+  expect ledger.ask("ama", :change(offer(70, [:gives("ama", none)]))) fails :depends_on_self("ama")
+  expect ledger.ask("ama", :change(Pledge { ..offer(70), account: 7 })) fails :other_account("ama")
+  expect ledger.ask("ama", :withdraw(7)) fails :other_account("ama")
   expect ledger.pledges.values() == [offer(60)]
 }
 
 test "after the seal, nothing changes" {
   var ledger = funded()
-  expect ledger.ask("ama", :withdraw(0)) fails :sealed
-  expect ledger.ask("ama", :change(offer(1))) fails :sealed
-  expect ledger.ask("esi", :change(offer(500))) fails :closed
-  expect ledger.ask("yaw", :add(offer(1))) fails :closed
+  expect ledger.ask("ama", :withdraw(0)) fails :sealed("ama")
+  expect ledger.ask("ama", :change(offer(1))) fails :sealed("ama")
+  expect ledger.ask("esi", :change(offer(500))) fails :closed("esi")
+  expect ledger.ask("yaw", :add(offer(1))) fails :closed("yaw")
 
   // These ask for what's already so.
   ledger.ask("kofi", :add(offer(40, [:gives("ama", none)])))
@@ -65,7 +65,7 @@ test "after the seal, nothing changes" {
 test "fill raises only a pledge of the same account, and a new one is that account's" {
   var ledger = Ledger.new("Well", 100)
   ledger.ask("ama", :add(offer(60)))
-  expect ledger.ask("ama", :fill(100, 7)) fails :other_account
+  expect ledger.ask("ama", :fill(100, 7)) fails :other_account("ama")
   ledger.ask("kofi", :fill(100, 7))
   expect ledger.binds("kofi") and ledger.pledges["kofi"] == Pledge { ..offer(40), account: 7 }
 }
@@ -78,9 +78,9 @@ test "fill is refused for each old spelling in turn, whoever made the pledges" {
     ("n‘golo", offer(1, [:gives("yaw", none)])),
   ])
   var ledger = Ledger { ..Ledger.new("Well", 100), pledges }
-  expect ledger.ask("n'golo", :fill(100, 0)) fails :old_spelling("n’golo")
+  expect ledger.ask("n'golo", :fill(100, 0)) fails :old_spelling("n'golo", "n’golo")
   ledger.ask("n’golo", :withdraw(curly))
-  expect ledger.ask("n'golo", :fill(100, 0)) fails :old_spelling("n‘golo")
+  expect ledger.ask("n'golo", :fill(100, 0)) fails :old_spelling("n'golo", "n‘golo")
   ledger.ask("n‘golo", :withdraw(0))
   ledger.ask("n'golo", :fill(100, plain))
   expect ledger.binds("n'golo")
@@ -101,20 +101,21 @@ test "after the seal, a member is told that he's bound just if some spelling of 
   request = each<Request>(:add(offer(60)), :change(offer(60)), :fill(60, 0), :withdraw(0))
   ledger.ask("n'golo", request) catch reason { told = reason }
   if request is not :withdraw(_) {
-    expect told == if is_out { Refusal.closed } else { Refusal.sealed }
+    expect told == if is_out { Refusal.closed("n'golo") } else { Refusal.sealed("n'golo") }
   } else if has_plain_pledge {
     expect told is none
   } else {
-    expect told == if is_out { Refusal.no_pledge } else { Refusal.sealed }
+    expect told == if is_out { Refusal.no_pledge("n'golo") } else { Refusal.sealed("n'golo") }
   }
 }
 
 test "after the seal, fill succeeds only for this account's pledge, sealed within the limit" {
   var ledger = funded()
   ledger.ask("ama", :fill(each<Amount>(60, 60.01), 0))
-  expect ledger.ask("ama", :fill(59.99, 0)) fails :sealed
-  expect ledger.ask("ama", :fill(60, 7)) fails :sealed
-  expect ledger.ask(each<Name>("esi", "yaw"), :fill(500, 0)) fails :closed
+  expect ledger.ask("ama", :fill(59.99, 0)) fails :sealed("ama")
+  expect ledger.ask("ama", :fill(60, 7)) fails :sealed("ama")
+  outsider = each<Name>("esi", "yaw")
+  expect ledger.ask(outsider, :fill(500, 0)) fails Refusal.closed(outsider)
   expect ledger == funded()
 }
 

@@ -44,17 +44,27 @@ spec fn Ledger.can_bind(self, name: Name) -> Bool {
   }
 }
 
-// What a refusal says of this name is true. Above all, nobody is told that they're out while a
+spec fn Refusal.member(self) -> Name? {
+  match self {
+    :already_pledged(name) | :old_spelling(name, _) | :no_pledge(name) | :other_account(name) =>
+      name
+    :depends_on_self(name) | :no_figure(name) | :over_limit(name, _) => name
+    :sealed(name) | :closed(name) => name
+    :goal_sealed | :goal_would_seal(_) => none
+  }
+}
+
+// What a refusal says of its member is true. Above all, nobody is told that they're out while a
 // pledge can bind them.
-spec fn Ledger.bears_out(self, reason: Refusal, name: Name) -> Bool {
+spec fn Ledger.bears_out(self, reason: Refusal) -> Bool {
   match reason {
-    :no_pledge => not @can_bind(name)
-    :closed => @seal is some(seal) and not seal.group.has(name) and not @can_bind(name)
-    :sealed => @seal is not none and @can_bind(name)
-    :old_spelling(saved) =>
+    :no_pledge(name) => not @can_bind(name)
+    :closed(name) => @seal is some(seal) and not seal.group.has(name) and not @can_bind(name)
+    :sealed(name) => @seal is not none and @can_bind(name)
+    :old_spelling(name, saved) =>
       names.is_old_spelling_of(saved, name) and @pledges.has(saved) and @seal is none
-    :no_figure => figures.is_figure_of(@pledges, @goal, name, none)
-    :over_limit(figure) => figures.is_figure_of(@pledges, @goal, name, figure)
+    :no_figure(name) => figures.is_figure_of(@pledges, @goal, name, none)
+    :over_limit(name, figure) => figures.is_figure_of(@pledges, @goal, name, figure)
     else => true  // That any other reason is the right one is only tested.
   }
 }

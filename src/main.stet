@@ -206,7 +206,7 @@ fn ask(path: Path, name: Name, request: Request, old_spelling: Name? = none) -> 
   Answer { name: meant, outcome } = shared_folder.ask(path, name, request, old_spelling)
   if outcome.refusal is some(reason) {
     _ = check_notices(outcome)
-    return complain(:refused, "{meant} {reason.message()}")
+    return complain(:refused, reason.message())
   }
 
   Console.print(report.receipt(outcome.ledger, meant).join("\n"))
@@ -231,7 +231,7 @@ fn correct_goal(path: Path, goal: Amount, may_seal: Bool) -> u8 {
   outcome = shared_folder.correct_goal(path, goal, may_seal)
   if outcome.refusal is some(reason) {
     _ = check_notices(outcome)
-    return complain(:refused, "the new goal {reason.message()}")
+    return complain(:refused, reason.message())
   }
 
   Console.print(report.overview(outcome.ledger).join("\n"))

@@ -124,8 +124,8 @@ pub fn Project.take_step(edit self, step: Step, account: Int) -> Refusal? {
     :withdraw(person) => @pledges.retain((member, _) => member != person.member())
     :fill(person, limit) => {
       name = person.member()
-      amount = figure(@pledges, @goal, name) else return :no_figure
-      if amount > whole(limit) { return :over_limit(amount) }
+      amount = figure(@pledges, @goal, name) else return :no_figure(name)
+      if amount > whole(limit) { return :over_limit(name, amount) }
       @pledges[name] = offered(@pledges, name, amount, account)
     }
     :goal(goal, _) => @goal = goal
@@ -150,30 +150,30 @@ fn Project.refusal(self, step: Step, account: Int) -> Refusal? {
   is_foreign = current is some(pledge) and pledge.account != account
   if step is :fill(_, limit) {
     if is_bound {
-      return if is_foreign or @pledges[name].amount > whole(limit) { :sealed } else { none }
+      return if is_foreign or @pledges[name].amount > whole(limit) { :sealed(name) } else { none }
     }
 
-    if @sealed is not none { return :closed }
-    return if is_foreign { :other_account } else { none }
+    if @sealed is not none { return :closed(name) }
+    return if is_foreign { :other_account(name) } else { none }
   }
 
   if step is :add(offer) | :change(offer) {
     is_repeat = current is some(saved) and in_words(saved) == in_words(offer.pledge(account))
     if is_bound {
-      return if is_repeat { none } else { :sealed }
+      return if is_repeat { none } else { :sealed(name) }
     }
 
-    if @sealed is not none { return :closed }
+    if @sealed is not none { return :closed(name) }
     if offer.wishes().any(wish => wish is :gives(other, _) and other == offer.person) {
-      return :depends_on_self
+      return :depends_on_self(name)
     }
 
     if step is :add(_) and not is_foreign {
-      return if current is none or is_repeat { none } else { :already_pledged }
+      return if current is none or is_repeat { none } else { :already_pledged(name) }
     }
   }
 
-  if current is none { return :no_pledge }
-  if is_bound { return :sealed }
-  if is_foreign { :other_account } else { none }
+  if current is none { return :no_pledge(name) }
+  if is_bound { return :sealed(name) }
+  if is_foreign { :other_account(name) } else { none }
 }

@@ -178,7 +178,8 @@ test "any run of commands prints and writes just what the model says" (goal: Tar
     for step in steps.map(drawn => wording.typable(drawn)) {
       name = step.member()
       if project.take_step(step, account: 0) is some(reason) {
-        expect_refusal(wording.typed(step), "{name else "the new goal"} {reason.message()}")
+        expect_refusal(wording.typed(step), reason.message())
+        expect reason.message().starts_with("{name else "the new goal"} ")
       } else {
         members: List<Name> = if name is some(member) { [member] } else { [] }
         expect iwill(wording.typed(step)) == wording.report(project, members)
