@@ -59,7 +59,8 @@ pub fn repeated_option(words: [Text]) -> Text? {
   none
 }
 
-// Only `withdraw` looks at the old spelling.
+// A name that's typed with a curly apostrophe is an old spelling too. Only `withdraw` looks at
+// that.
 pub data Member { name: Name, old_spelling: Name? = none }
 
 pub Member is Shown {
@@ -69,7 +70,7 @@ pub Member is Shown {
 pub Member is FromText {
   misfit = "has to be a name of 1 to 244 bytes, with no /, = or invisible characters"
   fn read(text: Str) -> Member? {
-    Member { name: try names.parse(text), old_spelling: names.old_spelling(text) }
+    Member { name: try names.parse(text), old_spelling: names.parse_old_spelling(text) }
   }
 }
 

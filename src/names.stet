@@ -24,16 +24,22 @@ fn with_plain_apostrophes(text: Str) -> Text {
   text.replace("‘", "'").replace("’", "'").replace("ʼ", "'")
 }
 
-// Returns whether only an earlier version could have saved this name.
+// An old spelling is a name with a curly apostrophe, which only an earlier version could have
+// saved.
 pub fn is_old_spelling(name: Name) -> Bool { with_plain_apostrophes(name) != name }
 
 // Returns whether an earlier version saved `saved` for what is now typed as `name`.
 pub fn is_old_spelling_of(saved: Name, name: Name) -> Bool {
+  // The first test follows from the others, and is there for speed. Callers try every name in the
+  // ledger, and for a member with no apostrophe it saves rewriting each one.
   name.has('\'') and saved != name and with_plain_apostrophes(saved) == name
 }
 
-// Returns the name with its apostrophes as they were typed, which is how an old ledger may have it.
-pub fn old_spelling(typed: Str) -> Name? { Name.of(try key_of(typed)) }
+// Returns the old spelling that someone typed, or none if they used no curly apostrophe.
+pub fn parse_old_spelling(typed: Str) -> Name? {
+  name = try Name.of(try key_of(typed))
+  if is_old_spelling(name) { name } else { none }
+}
 
 fn key_of(typed: Str) -> Text? {
   key = unicode.name_key(unicode.words(typed).join(" "))
@@ -50,6 +56,12 @@ test "one person has one name, however it's typed" {
   expect parse("Ade\u{301}") == "ad\u{e9}"
   expect parse("N'Golo") == "n'golo"
   expect parse("a".repeat(244)) is not none
+}
+
+test "only a name that's typed with a curly apostrophe is an old spelling" {
+  expect parse_old_spelling(" N’GOLO ") == "n’golo"
+  expect parse_old_spelling("ŉ") == "ʼn"
+  expect parse_old_spelling(each("Ama", "N'Golo", "N´Golo")) is none
 }
 
 test "a curly apostrophe counts as one byte" {
