@@ -4,11 +4,10 @@ import io
 import system
 import unix { Process }
 import ./arguments { Command, Options }
-import ./ledger { Ledger, Request }
-import ./money { Amount }
+import ./ledger { Ledger }
 import ./names { Name }
 import ./report
-import ./shared_folder { Answer, Outcome, Problem }
+import ./shared_folder { Amendment, Answer, Outcome, Problem }
 
 // These rules cover every command, including any that's added later.
 
@@ -33,12 +32,8 @@ claim before shared_folder.Turn.save(_, _) {
     or (last io.Folder.list_names(_, "") returned files and not shared_folder.has_a_notice(files))
 }
 
-// Only these three say what they save, so a new command has to go through one of them.
-claim never uses shared_folder.Turn.save except [
-  shared_folder.create,
-  shared_folder.ask,
-  shared_folder.correct_goal,
-]
+// Only these two say what they save, so a new command has to go through one of them.
+claim never uses shared_folder.Turn.save except [shared_folder.create, shared_folder.amend]
 
 // Notices come only from the ledger that was just saved, or else just read.
 claim never uses shared_folder.Turn.deliver except [shared_folder.Turn.finish]
@@ -72,35 +67,29 @@ claim before shared_folder.create(_, project) {
     }
 }
 
-// A request is the one that was typed, and is made for the account that's running the command. Only
-// a withdrawal can reach an old spelling.
-claim before shared_folder.ask(_, name, request, old_spelling) {
-  Process.user returned request.account()
-    and any cli.read<Options>(_, _, _, _, _) returned options {
-      asks_for(options.command, name, request, old_spelling)
-    }
+// An amendment is the one that was typed, and a request is made for the account that's running the
+// command.
+claim before shared_folder.amend(_, amendment) {
+  any cli.read<Options>(_, _, _, _, _) returned options { asks_for(options.command, amendment) }
 }
 
-spec fn asks_for(command: Command, name: Name, request: Request, old_spelling: Name?) -> Bool {
-  match (command, request) {
-    (:pledge(member, typed, terms), :add(pledge))
-      | (:change(member, typed, terms), :change(pledge)) => member.name == name
-        and old_spelling is none
-        and pledge.amount == typed.amount
-        and terms.are(pledge.conditions)
-    (:withdraw(member), :withdraw(_)) => member.name == name and member.old_spelling == old_spelling
-    (:fill(member, fill), :fill(limit, _)) =>
-      member.name == name and old_spelling is none and limit == fill.limit.amount
+claim before shared_folder.amend(_, amendment) {
+  if amendment is :request(_, _, request) { Process.user returned request.account() }
+}
+
+// Only a withdrawal can reach an old spelling, and a goal may seal just if --seal was typed.
+spec fn asks_for(command: Command, amendment: Amendment) -> Bool {
+  match (command, amendment) {
+    (:pledge(member, typed, terms), :request(name, none, :add(pledge)))
+      | (:change(member, typed, terms), :request(name, none, :change(pledge))) =>
+        member.name == name and pledge.amount == typed.amount and terms.are(pledge.conditions)
+    (:withdraw(member), :request(name, old_spelling, :withdraw(_))) =>
+      member.name == name and member.old_spelling == old_spelling
+    (:fill(member, fill), :request(name, none, :fill(limit, _))) =>
+      member.name == name and limit == fill.limit.amount
+    (:goal(typed, correction), :goal(goal, may_seal)) =>
+      goal == typed.amount and may_seal == correction.may_seal
     else => false
-  }
-}
-
-// A goal is corrected only to the amount that was typed, and may seal just if --seal was.
-claim before shared_folder.correct_goal(_, goal, may_seal) {
-  any cli.read<Options>(_, _, _, _, _) returned options {
-    options.command is :goal(typed, correction)
-      and goal == typed.amount
-      and may_seal == correction.may_seal
   }
 }
 
@@ -185,56 +174,32 @@ spec fn promised_code(outcome: Outcome) -> Int {
   if outcome.notice_failure is none { 0 } else { 4 }
 }
 
-fn ask(path: Path, name: Name, request: Request, old_spelling: Name? = none) -> u8 {
+fn amend(path: Path, amendment: Amendment) -> u8 {
   claim if succeeds {
-    any shared_folder.ask(_, member, asked, spelling) returned answer {
-      member == name
-        and asked == request
-        and spelling == old_spelling
-        and result == promised_code(answer.outcome)
+    any shared_folder.amend(_, asked) returned answer {
+      asked == amendment and result == promised_code(answer.outcome)
     }
   }
 
-  // A request gets a receipt, unless it's refused.
+  // Unless it's refused, it prints the line for the project, and one for a request's member.
   claim if succeeds and result != 1 { Console.print called }
   claim before Console.print(text) {
-    last shared_folder.ask returned answer
+    last shared_folder.amend returned answer
       and answer.outcome.refusal is none
-      and is_report(text, answer.outcome.ledger, [answer.name])
+      and is_report(
+        text,
+        answer.outcome.ledger,
+        if answer.member is some(name) { [name] } else { [] },
+      )
   }
 
-  Answer { name: meant, outcome } = shared_folder.ask(path, name, request, old_spelling)
+  Answer { member, outcome } = shared_folder.amend(path, amendment)
   if outcome.refusal is some(reason) {
     _ = check_notices(outcome)
     return complain(:refused, reason.message())
   }
 
-  Console.print(report.receipt(outcome.ledger, meant).join("\n"))
-  check_notices(outcome)
-}
-
-fn correct_goal(path: Path, goal: Amount, may_seal: Bool) -> u8 {
-  claim if succeeds {
-    any shared_folder.correct_goal(_, asked, _) returned outcome {
-      asked == goal and result == promised_code(outcome)
-    }
-  }
-
-  // Unless it's refused, it prints the line for the project, and no other.
-  claim if succeeds and result != 1 { Console.print called }
-  claim before Console.print(text) {
-    last shared_folder.correct_goal returned outcome
-      and outcome.refusal is none
-      and is_report(text, outcome.ledger, [])
-  }
-
-  outcome = shared_folder.correct_goal(path, goal, may_seal)
-  if outcome.refusal is some(reason) {
-    _ = check_notices(outcome)
-    return complain(:refused, reason.message())
-  }
-
-  Console.print(report.overview(outcome.ledger).join("\n"))
+  Console.print(report.receipt(outcome.ledger, member).join("\n"))
   check_notices(outcome)
 }
 
@@ -259,14 +224,15 @@ fn run(path: Path, command: Command) -> u8 {
   match command {
     :open(title, open) => show(shared_folder.create(path, Ledger.new(title, open.goal.amount)))
     :pledge(member, typed, terms) =>
-      ask(path, member.name, :add(terms.pledge(typed.amount, account)))
+      amend(path, :request(member.name, none, :add(terms.pledge(typed.amount, account))))
     :change(member, typed, terms) =>
-      ask(path, member.name, :change(terms.pledge(typed.amount, account)))
-    :withdraw(member) => ask(path, member.name, :withdraw(account), member.old_spelling)
+      amend(path, :request(member.name, none, :change(terms.pledge(typed.amount, account))))
+    :withdraw(member) => amend(path, :request(member.name, member.old_spelling, :withdraw(account)))
     :status => show(shared_folder.look(path))
     :gap(member) => show_gap(shared_folder.look(path), member?.name)
-    :fill(member, fill) => ask(path, member.name, :fill(fill.limit.amount, account))
-    :goal(typed, correction) => correct_goal(path, typed.amount, correction.may_seal)
+    :fill(member, fill) =>
+      amend(path, :request(member.name, none, :fill(fill.limit.amount, account)))
+    :goal(typed, correction) => amend(path, :goal(typed.amount, correction.may_seal))
   }
 }
 
@@ -299,18 +265,11 @@ fn main() -> u8 {
       and (any cli.read<Options>(_, _, _, _, _) failed e { e.reason is :help })
       and any Env.args() returned words { words.size <= 3 })
 
-  // A member's request is reported as done only if it was made, and wasn't refused.
+  // A request or a new goal is reported as done only if it was made, and wasn't refused.
   claim every cli.read<Options>(_, _, _, _, _) returned options {
-    options.command is :open(_, _) | :status | :gap(_) | :goal(_, _)
+    options.command is :open(_, _) | :status | :gap(_)
       or (result == 0 or result == 4)
-        == any shared_folder.ask(_, _, _, _) returned answer { answer.outcome.refusal is none }
-  }
-
-  // So is a correction of the goal.
-  claim every cli.read<Options>(_, _, _, _, _) returned options {
-    options.command is not :goal(_, _)
-      or (result == 0 or result == 4)
-        == any shared_folder.correct_goal(_, _, _) returned outcome { outcome.refusal is none }
+        == any shared_folder.amend(_, _) returned answer { answer.outcome.refusal is none }
   }
 
   // A notice that couldn't be written is always reported, even after a refusal.

@@ -47,18 +47,11 @@ pub fn status(ledger: Ledger) -> List<Text> {
   summary(ledger, ledger.pledges.keys().sorted())
 }
 
-// A line for the project, and one for where this member stands after a request.
-pub fn receipt(ledger: Ledger, name: Name) -> List<Text> {
-  claim reports_on(result, ledger, [name])
+// A line for the project, and after a request, one for where its member stands.
+pub fn receipt(ledger: Ledger, member: Name?) -> List<Text> {
+  claim reports_on(result, ledger, if member is some(name) { [name] } else { [] })
 
-  summary(ledger, [name])
-}
-
-// Just the line for the project.
-pub fn overview(ledger: Ledger) -> List<Text> {
-  claim reports_on(result, ledger, [])
-
-  summary(ledger, [])
+  if member is some(name) { summary(ledger, [name]) } else { summary(ledger, []) }
 }
 
 // The line shows this figure, and the new money if the name has a pledge.

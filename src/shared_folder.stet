@@ -25,8 +25,14 @@ pub type Problem =
 // How a command left the project. The ledger is durable, even if some notices couldn't be written.
 pub data Outcome { ledger: Ledger, refusal: Refusal?, notice_failure: io.Error? }
 
-// How a request ended, and the name in the ledger that it was taken to mean.
-pub data Answer { name: Name, outcome: Outcome }
+// What a command asks to have changed. A request is for the old spelling if there's one with a
+// pledge, and otherwise for the name.
+pub type Amendment =
+  | request(name: Name, old_spelling: Name?, Request)
+  | goal(Amount, may_seal: Bool)
+
+// How an amendment ended. A request has a member, which is the name that it was taken to mean.
+pub data Answer { member: Name?, outcome: Outcome }
 
 // One command's exclusive use of the folder, which lasts until this is dropped or the process dies.
 type Turn { folder: io.Folder, folder_lock: io.Lock, file_lock: io.File }
@@ -281,136 +287,112 @@ pub fn look(path: Path) -> Outcome {
   turn.finish(ledger)
 }
 
-// Carries out a member's request. Every pledge stays locked from the read to the save, and the
-// request and any seal are saved in one step. So a withdrawal comes wholly before a seal or wholly
-// after it.
-pub fn ask(path: Path, name: Name, request: Request, old_spelling: Name?) -> Answer {
-  // A sealed ledger is never written again.
-  claim before Turn.save(_, _) { last Turn.load returned was and was.seal is none }
+// The ledger is what a request or a correction of the goal has made of it.
+spec fn is_amended(ledger: Ledger) -> Bool {
+  (any Ledger.apply(applied, _, _, _) returned _ { identical(applied, ledger) })
+    or any Ledger.correct_goal(corrected, _, _, _) returned _ { identical(corrected, ledger) }
+}
 
-  // The notices and the answer come from a ledger that was just saved, or else just read.
-  claim before Turn.finish(_, final, _) {
-    Turn.save(_, final) returned _
-      or (Turn.save never called and last Turn.load returned was and was == final)
+// The ledger is the one that was just read, and nothing has been tried on it yet.
+spec fn is_fresh(ledger: Ledger) -> Bool {
+  Ledger.apply never called
+    and Ledger.correct_goal never called
+    and last Turn.load returned was
+    and identical(was, ledger)
+}
+
+// Carries out a member's request, or corrects the goal. Every pledge stays locked from the read to
+// the save, and the amendment and any seal are saved in one step. So a withdrawal comes wholly
+// before a seal or wholly after it.
+pub fn amend(path: Path, amendment: Amendment) -> Answer {
+  // This very amendment is made, once, to the ledger that was read.
+  claim before Ledger.apply(start, member, asked, _) {
+    is_fresh(start)
+      and amendment is :request(name, old_spelling, request)
+      and asked == request
+      and if old_spelling is some(spelling) and start.pledges.has(spelling) {
+        member == spelling
+      } else {
+        member == name
+      }
   }
 
+  claim before Ledger.correct_goal(start, asked, allowed, _) {
+    is_fresh(start) and amendment is :goal(goal, may_seal) and asked == goal and allowed == may_seal
+  }
+
+  // What's saved and reported is the result, so all that those two claim is true of the folder's
+  // ledger. The rules in main.stet say the rest of when a ledger is saved.
+  claim before Turn.save(_, saved) { is_amended(saved) }
   claim if succeeds {
     Turn.finish(_, result.outcome.ledger, result.outcome.refusal) returned result.outcome
   }
 
-  // This very request is applied, once, to the ledger that was read. What's saved and reported is
-  // the result, so all that `Ledger.apply` claims is true of the folder's ledger.
-  claim before Ledger.apply(start, _, asked, _) {
-    Ledger.apply never called
-      and asked == request
-      and last Turn.load returned was
-      and identical(was, start)
-  }
-
-  // It's applied to the old spelling if that has a pledge, and otherwise to the name. The answer
-  // says which.
-  claim before Ledger.apply(start, member, _, _) {
-    if old_spelling is some(spelling) and start.pledges.has(spelling) {
-      member == spelling
-    } else {
-      member == name
-    }
-  }
-
-  claim if succeeds { Ledger.apply(_, result.name, _, _) called }
-
-  claim before Turn.save(_, saved) {
-    any Ledger.apply(applied, _, _, _) returned _ { identical(applied, saved) }
-  }
-
   claim if succeeds {
     if result.outcome.refusal is some(reason) {
-      Turn.save never called and any Ledger.apply(_, _, _, _) failed why { why == reason }
+      Turn.save never called
+        and ((any Ledger.apply(_, _, _, _) failed why { why == reason })
+          or any Ledger.correct_goal(_, _, _, _) failed why { why == reason })
     } else {
-      any Ledger.apply(applied, _, _, _) returned _ { identical(applied, result.outcome.ledger) }
+      is_amended(result.outcome.ledger)
     }
   }
 
-  // A withdrawal that isn't refused has left the pledge out of that ledger, or out of its seal.
-  claim if succeeds and result.outcome.refusal is none and request is :withdraw(_) {
-    if result.outcome.ledger.seal is some(seal) {
-      not seal.group.has(result.name)
+  claim if succeeds {
+    if result.member is some(member) {
+      Ledger.apply(_, member, _, _) called
     } else {
-      not result.outcome.ledger.pledges.has(result.name)
+      amendment is :goal(_, _)
     }
   }
 
-  // A `fill` that isn't refused has sealed that pledge, within its limit.
-  claim if succeeds and result.outcome.refusal is none and request is :fill(limit, _) {
-    result.outcome.ledger.binds(result.name)
-      and result.outcome.ledger.pledges[result.name].amount <= limit
+  // Unless it's refused, a withdrawal has left the pledge out of the ledger or its seal, a `fill`
+  // is sealed within its limit, and a new goal is the project's.
+  claim if succeeds and result.outcome.refusal is none {
+    spec left = result.outcome.ledger
+    match amendment {
+      :request(_, _, :add(_) | :change(_)) => true
+      :request(_, _, :withdraw(_)) => result.member is some(member)
+        and if left.seal is some(seal) {
+          not seal.group.has(member)
+        } else {
+          not left.pledges.has(member)
+        }
+      :request(_, _, :fill(limit, _)) => result.member is some(member)
+        and left.binds(member)
+        and left.pledges[member].amount <= limit
+      :goal(goal, _) => left.goal == goal
+    }
+  }
+
+  // A new goal is saved with every pledge that was read, as it was.
+  claim before Turn.save(_, saved) {
+    if amendment is :goal(_, _) {
+      last Turn.load returned was and identical(saved.pledges, was.pledges)
+    }
   }
 
   turn = enter(path)
   found = turn.load()
-  meant = if old_spelling is some(spelling) and found.pledges.has(spelling) {
-    spelling
-  } else {
-    name
-  }
+  var ledger = copy found, member: Name? = none
+  {
+    match amendment {
+      :request(name, old_spelling, request) => {
+        meant = if old_spelling is some(spelling) and found.pledges.has(spelling) {
+          spelling
+        } else {
+          name
+        }
 
-  var ledger = copy found
-  ledger.apply(meant, request, Clock.now()) catch reason {
-    return Answer { name: meant, outcome: turn.finish(found, reason) }
-  }
-
-  if ledger != found { turn.save(ledger) }
-  Answer { name: meant, outcome: turn.finish(ledger) }
-}
-
-// Replaces the project's goal. As in `ask`, every pledge stays locked from the read to the save,
-// and any seal is saved in the same step.
-pub fn correct_goal(path: Path, goal: Amount, may_seal: Bool) -> Outcome {
-  // This very goal is given, once, to the ledger that was read. What's saved and reported is the
-  // result, so all that `Ledger.correct_goal` claims is true of the folder's ledger.
-  claim before Ledger.correct_goal(start, asked, allowed, _) {
-    Ledger.correct_goal never called
-      and asked == goal
-      and allowed == may_seal
-      and last Turn.load returned was
-      and identical(was, start)
-  }
-
-  claim before Turn.save(_, saved) {
-    any Ledger.correct_goal(corrected, _, _, _) returned _ { identical(corrected, saved) }
-  }
-
-  claim if succeeds {
-    Turn.finish(_, result.ledger, result.refusal) returned result
-  }
-
-  claim if succeeds {
-    if result.refusal is some(reason) {
-      Turn.save never called and any Ledger.correct_goal(_, _, _, _) failed why { why == reason }
-    } else {
-      any Ledger.correct_goal(corrected, _, _, _) returned _ { identical(corrected, result.ledger) }
+        member = meant
+        ledger.apply(meant, request, Clock.now())
+      }
+      :goal(goal, may_seal) => ledger.correct_goal(goal, may_seal, Clock.now())
     }
-  }
-
-  // Whatever it saves has every pledge that it read, as it was.
-  claim before Turn.save(_, saved) {
-    last Turn.load returned was and identical(saved.pledges, was.pledges)
-  }
-
-  // Unless it's refused, the ledger has that goal, and was either saved or found so.
-  claim if succeeds and result.refusal is none {
-    result.ledger.goal == goal
-      and (Turn.save(_, result.ledger) returned _
-        or (Turn.save never called and last Turn.load returned was and was == result.ledger))
-  }
-
-  turn = enter(path)
-  found = turn.load()
-  var ledger = copy found
-  ledger.correct_goal(goal, may_seal, Clock.now()) catch reason {
-    return turn.finish(found, reason)
+  } catch reason {
+    return Answer { member, outcome: turn.finish(found, reason) }
   }
 
   if ledger != found { turn.save(ledger) }
-  turn.finish(ledger)
+  Answer { member, outcome: turn.finish(ledger) }
 }
