@@ -3,23 +3,13 @@
 // It starts as if that name gave without limit, and sets aside those whom no amount would satisfy.
 // Then it keeps setting aside whoever asks the most of the name, and notes what each smaller group
 // would take. So a figure costs about as much as one search, however large the amounts are.
-part proofs/figures
+part figure_terms, proofs/figures
 
 import ./money { Amount, Total }
 import ./names { Name }
 import ./pledges { Condition, Group, Pledges, only_old_spelling }
 import ./search
-import ./support { funds_with, given, given_with, has_giver, is_figure, nobody_can_fund }
-import ./support { pledged_by, supports_itself_with, would_seal }
-
-// It's the figure that the name is told. One that can't be pledged under has none.
-pub spec fn is_figure_of(pledges: Pledges, goal: Amount, name: Name, amount: Amount?) -> Bool {
-  if can_be_pledged(pledges, name) {
-    is_figure(pledges, goal, name, amount)
-  } else {
-    amount is none
-  }
-}
+import ./support { depends_on, funds, given, holds, nobody_can_fund }
 
 // Returns this name's figure, or none if no amount would do.
 pub fn figure(pledges: Pledges, goal: Amount, name: Name) -> Amount? {
@@ -35,33 +25,6 @@ pub data Prospect { name: Name, figure: Amount }
 
 // The newcomer's figure, and the names that need less new money, in the order that `gap` shows.
 pub data Gap { newcomer: Amount, nearer: List<Prospect> }
-
-spec fn Prospect.new_money(self, pledges: Pledges) -> Int {
-  @figure.units - pledged_by(pledges, @name)
-}
-
-pub spec fn Gap.is_right(self, pledges: Pledges, goal: Amount) -> Bool {
-  is_figure(pledges, goal, none, @newcomer)
-    and (every prospect in @nearer {
-      is_figure_of(pledges, goal, prospect.name, prospect.figure)
-        and prospect.new_money(pledges) < @newcomer.units
-    })
-    and (every at in 1..@nearer.size {
-      (@nearer[at - 1].new_money(pledges), @nearer[at - 1].name)
-        <= (@nearer[at].new_money(pledges), @nearer[at].name)
-    })
-    // Nobody is missing. A ledger that's open can't be funded as it is, unless it was edited by
-    // hand.
-    and if nobody_can_fund(pledges, goal) {
-      every name: Name, cents: Int {
-        if can_be_pledged(pledges, name)
-            and would_seal(pledges, goal, name, cents)
-            and cents - pledged_by(pledges, name) < @newcomer.units {
-          any prospect in @nearer { prospect.name == name }
-        }
-      }
-    }
-}
 
 pub fn gap(pledges: Pledges, goal: Amount) -> Gap {
   claim result.is_right(pledges, goal)
@@ -122,7 +85,9 @@ fn can_be_pledged(pledges: Pledges, name: Name) -> Bool {
 // One condition of this member's, which is met only by so many cents or more.
 data Wait { member: Name, cents: Int }
 
-// Every condition, by what it waits for. Each list is sorted, with the most cents last.
+// Every condition, by what it waits for. Each list is sorted, with the most cents last. Unlike
+// `Dependents` in search.stet, it's proved to be exact, since a figure is worked out from it alone,
+// and it's never used up, since `gap` works out every figure from the same one.
 type Waits { on_member: Map<Name, List<Wait>>, on_total: List<Wait> }
 
 fn Waits.of(pledges: Pledges) -> Waits {
@@ -266,7 +231,7 @@ fn set_aside(
     if member == giver { return false }
     spec before = group
     group.swap_remove(member)
-    proof support.leaving(pledges, before, group, member)
+    proof support.total_without(pledges, before, group, member)
     total -= pledges[member].amount.units
     leaving.append(waits.on(member).map(wait => wait.member))
   }
@@ -324,7 +289,7 @@ fn least_amount(pledges: Pledges, goal: Amount, waits: Waits, giver: Name?) -> A
 
     amount = Amount.units(Int(needed))
     prove funds_with(pledges, goal, group, giver, amount.units)
-    proof support.fewer_give_less(pledges, group)
+    proof fewer_give_less(pledges, group)
     best = min(best else amount, amount)
 
     // If it's the goal that asks the most, a smaller group would only need more.

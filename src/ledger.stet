@@ -3,13 +3,13 @@
 part ledger_terms
 
 import json { Json }
-import ./figures
+import ./figures { conditions_of, would_seal }
 import ./money { Amount, Total }
 import ./names { Name }
 import ./pledges { Group, Pledge, Pledges, any_old_spelling, only_old_spelling }
 import ./search
-import ./support { conditions_of, depends_on, given, leaves_nobody_out, nobody_can_fund }
-import ./support { is_same_promise, supports_itself, would_seal }
+import ./support { depends_on, given, is_same_promise, leaves_nobody_out, nobody_can_fund }
+import ./support { supports_itself }
 
 pub type Title = Text where is_title(it), "has to be one line of text"
 
@@ -155,7 +155,7 @@ pub fn Ledger.apply(edit self, name: Name, request: Request, now: Moment) {
         }
       }
   } by {
-    support.pledging(old @pledges, @pledges, @goal, name, @pledges[name].amount.units)
+    figures.pledging(old @pledges, @pledges, @goal, name, @pledges[name].amount.units)
   }
 
   @seal = seal_if_funded(@pledges, @goal, now)

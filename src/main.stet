@@ -24,12 +24,14 @@ claim before shared_folder.Turn.save(_, _) {
       or (last shared_folder.Turn.load returned was and was.seal is none))
 }
 
-// A project starts only in a folder that was listed, with the locks held, and had no notices.
+// A project starts only in a folder that was listed, with the locks held, and had no file named
+// like a notice.
 claim before io.Folder.list_names(_, _) { shared_folder.take_turn returned _ }
 
 claim before shared_folder.Turn.save(_, _) {
   shared_folder.Turn.load returned _
-    or (last io.Folder.list_names(_, "") returned files and not shared_folder.has_a_notice(files))
+    or (last io.Folder.list_names(_, "") returned files
+      and not shared_folder.any_named_like_notice(files))
 }
 
 // Only these two say what they save, so a new command has to go through one of them.

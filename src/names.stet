@@ -4,6 +4,10 @@ import unicode
 // Linux allows 255 bytes in a file's name, and "notice-" and ".txt" take 11 of them.
 const max_name_bytes = 244
 
+// The same, for other modules. The one above is recorded in saved/, and `stet check` can't compare
+// the saved types if it's made `pub`.
+pub const longest_name_bytes = max_name_bytes
+
 pub type Name = Text where is_name(it), "isn't a member's name"
 
 // This is tested on saved names too, so it doesn't depend on a version of Unicode.

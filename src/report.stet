@@ -165,8 +165,14 @@ fn letter(ledger: Ledger, seal: Seal, total: Total, name: Name, pledge: Pledge) 
     """
 }
 
+// Besides the name and the title, a notice's first three lines have 38 bytes of words, date and
+// line ends. The rest is to spare, as for an editor that ends lines with CR LF.
+const heading_words_size = 56
+
 // This many bytes hold a notice's first three lines, even with the longest name.
-pub fn heading_size(title: Title) -> Size { title.size + 300 }
+pub fn heading_size(title: Title) -> Size {
+  names.longest_name_bytes + title.size + heading_words_size
+}
 
 // Returns whether a file that starts with these bytes is a notice that a project of this title was
 // funded. Only the first three lines count, so a notice that has been added to is still one.

@@ -14,7 +14,7 @@ test "every notice is known by its own title, and by no other" (
   at: Moment,
 ) {
   title = Title.of(typed) else "Well"
-  name = names.parse(each(member, "a".repeat(244))) else "ama"
+  name = names.parse(each(member, "a".repeat(names.longest_name_bytes))) else "ama"
   other = each(
     "{title}",
     "{more}",

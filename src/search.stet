@@ -77,6 +77,7 @@ pub fn largest_group(pledges: Pledges) -> Group {
       spec before = group
       group.swap_remove(name)
       proof support.setting_aside(pledges, before, group, name)
+      proof support.total_without(pledges, before, group, name)
       total -= pledges[name].amount.units
       doubtful.append(dependents.let_down_by(name, total))
     }
@@ -84,6 +85,10 @@ pub fn largest_group(pledges: Pledges) -> Group {
 }
 
 // Who is waiting for what. `on_total` is sorted, with the highest target last.
+//
+// It isn't `Waits` of figures.stet, because nearly every command builds this one, and needs less.
+// It's only a hint, which one search uses up, so it needs no proof, and neither keeps nor sorts the
+// amounts that are asked of a member.
 type Dependents { on_member: Map<Name, List<Name>>, on_total: List<(Amount, Name)> }
 
 fn Dependents.of(pledges: Pledges) -> Dependents {

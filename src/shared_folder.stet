@@ -43,8 +43,9 @@ fn leads_to(path: Path, folder: io.Folder) -> Bool {
   there is some(found) and folder.stat() is some(own) and own.is_same_file(found)
 }
 
-// Waits for the other commands to finish. The lock on the folder holds even if someone deletes the
-// lock file, and the lock on the file is the one that a network disk passes on to other machines.
+// Waits for the other commands to finish. The lock on the folder is enough to keep them apart, even
+// if someone deletes the lock file. But README.md promises that they wait for the file's lock too,
+// so another program, such as a backup, may be holding just that one to keep them out.
 fn take_turn(path: Path, take folder: io.Folder) -> Turn {
   claim if succeeds {
     io.Folder.lock returned _ and io.File.lock returned _ and io.Folder.sync returned _
@@ -120,14 +121,22 @@ fn Turn.has_ledger(self) -> Bool {
   @folder.exists(ledger_file)
 }
 
-fn Turn.has_notices(self) -> Bool { @folder.list_names().any(file => is_named_like_notice(file)) }
-
+// These three go by files' names alone, so they count a poster such as notice-board.txt.
 fn is_named_like_notice(file: Str) -> Bool {
   file.starts_with("notice-") and file.ends_with(".txt")
 }
 
-// A notice is always a plain file. One that can't be read might be a notice, so that's a failure.
-fn Turn.is_notice(self, file: Str, title: Title) -> Bool {
+fn Turn.has_file_named_like_notice(self) -> Bool {
+  @folder.list_names().any(file => is_named_like_notice(file))
+}
+
+pub spec fn any_named_like_notice(files: [Text]) -> Bool {
+  any file in files { file.starts_with("notice-") and file.ends_with(".txt") }
+}
+
+// Reads the file, to tell whether it's a notice of a project with this title. A notice is always a
+// plain file. One that can't be read might be a notice, so that's a failure.
+fn Turn.reads_as_notice(self, file: Str, title: Title) -> Bool {
   opened = @folder.open(file) catch io.Error {
     reason: :missing | :is_folder | :link | :not_file,
     ..,
@@ -150,12 +159,12 @@ fn Turn.load(self) -> Ledger {
   claim if succeeds and result.seal is none {
     last io.Folder.list_names(_, "") returned files and every file in files {
       if file.starts_with("notice-") and file.ends_with(".txt") {
-        Turn.is_notice(_, file, result.title) returned false
+        Turn.reads_as_notice(_, file, result.title) returned false
       }
     }
   }
 
-  claim if fails Problem.stale_ledger(file) { Turn.is_notice(_, file, _) returned true }
+  claim if fails Problem.stale_ledger(file) { Turn.reads_as_notice(_, file, _) returned true }
 
   ledger = json.decode_saved<Ledger>(@folder.read(ledger_file)) catch json.Error(e) {
     fail Problem.damaged(e)
@@ -163,7 +172,7 @@ fn Turn.load(self) -> Ledger {
 
   if ledger.seal is not none { return ledger }
   for file in @folder.list_names() {
-    if is_named_like_notice(file) and @is_notice(file, ledger.title) {
+    if is_named_like_notice(file) and @reads_as_notice(file, ledger.title) {
       fail Problem.stale_ledger(file)
     }
   }
@@ -234,10 +243,6 @@ fn Turn.finish(take self, take ledger: Ledger, refusal: Refusal? = none) -> Outc
   Outcome { ledger, refusal, notice_failure }
 }
 
-pub spec fn has_a_notice(files: [Text]) -> Bool {
-  any file in files { file.starts_with("notice-") and file.ends_with(".txt") }
-}
-
 // Starts a project in a folder. It succeeds if that very project is already there.
 pub fn create(path: Path, project: Ledger) -> Outcome {
   // It never saves over a ledger that's there, even one that can't be read.
@@ -247,10 +252,11 @@ pub fn create(path: Path, project: Ledger) -> Outcome {
     result.ledger.title == project.title and result.ledger.goal == project.goal
   }
 
-  // It's refused for old notices only if there are some, and no ledger. Then nothing is written.
+  // It's refused for old notices only if a file is named like one, and there's no ledger. Then
+  // nothing is written.
   claim if fails Problem.old_notices {
     last Turn.has_ledger returned false
-      and (last io.Folder.list_names(_, "") returned files and has_a_notice(files))
+      and (last io.Folder.list_names(_, "") returned files and any_named_like_notice(files))
       and Turn.put never called
   }
 
@@ -261,7 +267,7 @@ pub fn create(path: Path, project: Ledger) -> Outcome {
 
   turn = take_turn(path, folder)
   if not turn.has_ledger() {
-    if turn.has_notices() { fail Problem.old_notices }
+    if turn.has_file_named_like_notice() { fail Problem.old_notices }
     turn.save(project)
     return turn.finish(project)
   }

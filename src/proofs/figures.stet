@@ -1,4 +1,4 @@
-// The terms and lemmas that only the proof of figures.stet uses.
+// The lemmas about figures, and the terms that only they and the loops in figures.stet use.
 part of figures
 
 spec fn beats(cents: Int, best: Amount?) -> Bool {
@@ -126,4 +126,118 @@ proof fn Waits.no_better_than_newcomer(
   require nobody_can_fund(pledges, goal), would_seal(pledges, goal, name, cents)
   claim cents > pledged_by(pledges, name)
   claim would_seal(pledges, goal, none, cents - pledged_by(pledges, name))
+}
+
+// Setting more people aside never raises the total. So once it's the goal that asks the most of the
+// giver, no smaller group needs less, and `least_amount` can stop.
+proof fn fewer_give_less(pledges: Pledges, group: Group) {
+  claim every rival: Group {
+    if every member in rival { group.has(member) } {
+      given(pledges, rival) <= given(pledges, group)
+    }
+  }
+}
+
+// The one difference is that this name now pledges `cents`, on the conditions that it had.
+spec fn differs_by(before: Pledges, after: Pledges, name: Name, cents: Int) -> Bool {
+  after.get(name) is some(pledge)
+    and pledge.amount.units == cents
+    and pledge.conditions == conditions_of(before, name)
+    and (every other: Name { other == name or after.get(other) == before.get(other) })
+    and every group: Group {
+      given(after, group)
+        == if group.has(name) {
+          given_with(before, group, name, cents)
+        } else {
+          given(before, group)
+        }
+    }
+}
+
+// `would_seal` is about what really happens when the pledge is made.
+pub proof fn pledging(before: Pledges, after: Pledges, goal: Amount, name: Name, cents: Int) {
+  require differs_by(before, after, name, cents)
+  claim would_seal(before, goal, name, cents)
+    == any group: Group { group.has(name) and funds(after, goal, group) }
+
+  // Unless the project was funded already, it can't be sealed without this name.
+  claim if nobody_can_fund(before, goal) {
+    every group: Group {
+      if funds(after, goal, group) { group.has(name) }
+    }
+  }
+
+  prove every group: Group {
+    if funds_with(before, goal, group, name, cents) {
+      any joined: Group { joined.has(name) and funds(after, goal, joined) }
+    }
+  } by {
+    spec joined = pledgers_among(after, group, name)
+    same_group(before, after, goal, name, cents, group, joined)
+  }
+
+  prove every group: Group {
+    if group.has(name) and funds(after, goal, group) { would_seal(before, goal, name, cents) }
+  } by {
+    spec was = pledgers_among(before, group, name)
+    same_group(before, after, goal, name, cents, was, group)
+  }
+
+  prove every group: Group {
+    if not group.has(name) and funds(after, goal, group) { funds(before, goal, group) }
+  } by {
+    prove given(after, group) == given(before, group)
+    prove every condition: Condition {
+      holds(condition, after, group) == holds(condition, before, group)
+    }
+  }
+}
+
+// Those with a pledge, out of the group and this name. It isn't a spec function, since those can't
+// build a Set.
+fn pledgers_among(pledges: Pledges, group: Group, name: Name) -> Group {
+  claim never panics
+  claim terminates
+  claim every member: Name {
+    result.has(member) == (pledges.has(member) and (member == name or group.has(member)))
+  }
+
+  var members = Set<Name>()
+  for member, _ in pledges {
+    invariant members.size + _rest.size() <= pledges.size
+
+    if member == name or group.has(member) { members.add(member) }
+  }
+
+  members
+}
+
+proof fn same_group(
+  before: Pledges,
+  after: Pledges,
+  goal: Amount,
+  name: Name,
+  cents: Int,
+  was: Group,
+  group: Group,
+) {
+  require differs_by(before, after, name, cents)
+  require group.has(name), was.has(name) == before.has(name)
+  require every member: Name { member == name or was.has(member) == group.has(member) }
+  claim funds_with(before, goal, was, name, cents) == funds(after, goal, group)
+
+  prove given(before, was) == given(before, group)
+  prove given(after, group) == given_with(before, was, name, cents)
+  prove every condition: Condition {
+    holds(condition, after, group) == holds_with(condition, before, was, name, cents)
+  }
+}
+
+// Every name that's in no pledge or condition has the newcomer's figure, and there always is one.
+pub proof fn newcomers(pledges: Pledges, goal: Amount, name: Name, cents: Int) {
+  require not pledges.has(name), every _, pledge in pledges { not depends_on(pledge, name) }
+  claim would_seal(pledges, goal, name, cents) == would_seal(pledges, goal, none, cents)
+  claim would_seal(pledges, goal, none, goal.units)
+
+  prove funds_with(pledges, goal, Set(), none, goal.units)
 }
