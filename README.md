@@ -1,215 +1,196 @@
 # I Will If You Will
 
-`iwill` collects conditional pledges for one project in a shared folder. After every change it finds
-the largest group whose pledges all support each other. As soon as that group funds the project, its
-pledges are sealed together and become binding, and everyone gets a notice.
+`iwill` collects pledges for a village project from people who will give only on conditions, such as a cousin
+also giving or the total reaching a target. Members add, change and withdraw their pledges in a folder that
+they share on one Linux machine. After every change, the program finds the largest group whose pledges all
+support each other. As soon as that group funds the project, its pledges are *sealed*: they become binding
+together, for good, and everyone with a pledge gets a notice.
 
-## Running it
-Build it on Linux with `stet build -o tmp/iwill`, and put that file on your PATH.
+## Running a drive
+Build the program with `stet build -o tmp/iwill`, and put that file on your PATH. Make a folder for the project,
+and open it with a title and a goal. To let the other members in, give the folder to their group with `chgrp`.
 
-```sh
-mkdir -m 2770 well    # then give it to the association's group, with chgrp
-iwill well open "Village well" --goal 1000
-iwill well pledge Ama 400 --if Kofi=300              # if Kofi gives 300 or more
-iwill well pledge Esi 200 --unconditional
-iwill well pledge Yaw 900 --if Abena                 # if Abena gives anything
-iwill well change Esi 250 --if-total 1000            # if the group gives 1,000, counting Esi
-iwill well withdraw Yaw
-iwill well status                                    # says what each pledge is waiting for
-iwill well goal 950                                  # the builder's quote has changed
-iwill well gap                                       # says who could seal it, and with how much
-iwill well pledge Kofi 350 --if Ama                  # this one seals Ama, Esi and Kofi
-cat well/notice-ama.txt
+```console
+$ mkdir -m 2770 well
+$ iwill well open "Village well" --goal 1000
+Village well: open, with 0.00 of 1,000.00 supported
 ```
 
-A pledge may have any number of `--if` conditions and one `--if-total`, and all of them have to be met.
-`change` replaces the conditions along with the amount, so state them again. Repeating a `pledge` changes
-nothing, whatever the order of its conditions.
+Members then pledge. `--if Abena` waits for Abena to give anything, `--if Kofi=300` waits for Kofi to give 300 or
+more, and `--if-total 1000` waits for the group to give 1,000, counting this pledge. All of a pledge's conditions
+have to be met, and only `--if` may be given more than once. A pledge with none has to say `--unconditional`.
+A pledge is *supported* while its conditions are met, and is otherwise *set aside*.
 
-Until the seal, anyone who can write to the folder can raise or lower the goal with `goal`. The pledges
-stay as they are, and an `--if-total` doesn't follow the goal. If what's supported already reaches the new
-goal, `goal` is refused, and says how much would be binding. **Add `--seal` to seal the project at that goal,
-for good.** A `goal` that was interrupted can be run again.
+```console
+$ iwill well pledge Ama 400 --if Kofi=300
+Village well: open, with 0.00 of 1,000.00 supported
+  ama: 400.00 if kofi gives at least 300.00: set aside until kofi gives at least 300.00
+$ iwill well pledge Esi 200 --unconditional
+Village well: open, with 200.00 of 1,000.00 supported
+  esi: 200.00: supported
+$ iwill well pledge Yaw 900 --if Abena
+Village well: open, with 200.00 of 1,000.00 supported
+  yaw: 900.00 if abena gives: set aside until abena gives
+```
 
-A name's *figure* is the least amount at which its pledge would seal the project, with its conditions and
-every other pledge as they are. `gap` shows the figure of a newcomer, who is in no pledge or condition, and
-then every name that needs less new money than that. `gap Kofi` shows just Kofi's, if he has one.
+Until the seal, the Linux account that made a pledge can take it back, as in `iwill well withdraw Yaw`, or replace
+it with `change`. That replaces the conditions too, so state them again. `status` shows where everyone stands.
 
-Figures go stale as people change their minds. `iwill well fill Kofi --up-to 500` makes or raises Kofi's
-pledge to his figure at that moment, and seals the project in the same step. A new pledge is unconditional.
-If it would take more than 500 in all, nothing changes. A `fill` that was interrupted can be run again.
+```console
+$ iwill well change Esi 250 --if-total 1000
+Village well: open, with 0.00 of 1,000.00 supported
+  esi: 250.00 if the total reaches 1,000.00: set aside until the total reaches 1,000.00
+$ iwill well status
+Village well: open, with 0.00 of 1,000.00 supported
+  ama: 400.00 if kofi gives at least 300.00: set aside until kofi gives at least 300.00
+  esi: 250.00 if the total reaches 1,000.00: set aside until the total reaches 1,000.00
+  yaw: 900.00 if abena gives: set aside until abena gives
+```
 
-Names ignore case and spacing, and ‘, ’ and ʼ are the plain apostrophe, so `N’Golo` is `n'golo`. Other
-names that only look alike, such as `N´Golo`, or Turkish `IŞIK` and `Işık`, are different members. There's
-no fixed list of members, so one person could pledge under both.
+Kofi's pledge now satisfies Ama and Esi, and funds the project. The whole group is sealed for its full amounts,
+even when that's more than the goal. Yaw is still set aside, so he owes nothing, and it's too late for new pledges.
 
-If `status` shows a name with a curly apostrophe, an earlier version saved it. To change that pledge,
-first withdraw it, typed with that very apostrophe, and then pledge again. Until then, any other request under
-that name is refused, and says which spelling to withdraw, and the name has no figure. If `status` shows both
-spellings, they count as two pledges, and `fill` is refused until the curly one is withdrawn. A condition that
-names the curly spelling isn't met by the new pledge, so its owner has to state it again.
+```console
+$ iwill well pledge Kofi 350 --if Ama
+Village well: sealed, with 1,000.00 of 1,000.00 binding
+  kofi: 350.00 if ama gives: sealed
+$ cat well/notice-ama.txt
+To ama
 
-| Exit code | Meaning |
+Village well was funded on 2027-01-09 (UTC).
+3 members will give 1,000.00 toward its goal of 1,000.00.
+
+Your pledge was 400.00 if kofi gives at least 300.00.
+It is sealed and binding. You owe 400.00.
+$ tail -n 1 well/notice-yaw.txt
+Its conditions weren't met, so it isn't counted. You owe nothing.
+```
+
+### If a drive stalls
+A name's *figure* is the least amount at which its pledge would seal the project, with its conditions and every
+other pledge as they are. `gap` shows the figure of a newcomer, who is in no pledge or condition, and then every
+name that needs less new money than that. `gap Kofi` shows just Kofi's, if he has one.
+
+Figures go stale as people change their minds. So `fill` makes or raises a pledge to its figure at that moment,
+and seals the project in the same step. A new pledge is unconditional. If it would take more than `--up-to` in
+all, nothing changes.
+
+Until the seal, any member can raise or lower the goal with `goal`. The pledges stay as they are, and an
+`--if-total` doesn't follow the goal. If what's supported already reaches the new goal, `goal` is refused, and
+says how much would be binding. **Add `--seal` to seal the project at that goal, for good.**
+
+```console
+$ mkdir -m 2770 road
+$ iwill road open Road --goal 1200
+Road: open, with 0.00 of 1,200.00 supported
+$ iwill road pledge Ama 700 --if Kofi
+Road: open, with 0.00 of 1,200.00 supported
+  ama: 700.00 if kofi gives: set aside until kofi gives
+$ iwill road goal 1000
+Road: open, with 0.00 of 1,000.00 supported
+$ iwill road gap
+Road: open, with 0.00 of 1,000.00 supported
+A newcomer can seal it with 1,000.00
+  kofi can seal it with 300.00
+$ iwill road fill Kofi --up-to 500
+Road: sealed, with 1,000.00 of 1,000.00 binding
+  kofi: 300.00: sealed
+```
+
+### Exit codes
+| Code | Meaning |
 |-|-|
-| 0 | Done, and on the disk. |
-| 1 | Refused, as when a withdrawal comes after the pledge was sealed. Neither a pledge nor the goal has changed. |
-| 2 | A mistake in the command line, or `--help` along with a request. Nothing was done. |
+| 0 | It's done, and on the disk. |
+| 1 | It was refused, as when a withdrawal comes after the pledge was sealed. Neither a pledge nor the goal has changed. |
+| 2 | The command line has a mistake, or has `--help` along with a request. Nothing was done. |
 | 3 | The folder couldn't be used, has moved, or has a ledger that's older than its notices. A change may or may not have been saved, so check `status`. |
-| 4 | Done, and the project is sealed, but a notice couldn't be written. `status` tries again. |
+| 4 | It's done, and the project is sealed, but a notice couldn't be written. `status` tries again. |
 | Other | The command was killed, or couldn't print (101, or 141 for a closed pipe). A change may have been saved, so check `status`. |
 
-## The folder
-The folder is on a local disk of one machine, which the members log in to. Network disks such as NFS
-aren't supported, and neither is a folder that a sync service copies. The program doesn't detect them.
+An `open`, `pledge`, `change`, `fill` or `goal` that was interrupted can safely be run again. If a notice is missing
+or has been edited, the next command writes it again.
 
-`ledger.json` has the pledges and the seal. A command locks the folder and `ledger.lock` with
-`flock`, which locks every pledge, and then saves its change and any seal in one rename. Linux
-releases the locks if the command is killed, and the next command writes any notices that are missing.
-
-Each project needs its own folder. Where there's no ledger, `open` refuses a folder that has anything
-named `notice-*.txt`, and leaves those as they are. If it can't list the folder, it exits with 3.
-
-Putting back a copy of the ledger from before the seal doesn't reopen the project. While the ledger is open
-and a `notice-*.txt` says that a project of this title was funded, every command exits with 3 and names
-that file. Put back the sealed ledger to go on. If that's lost, the notices still say who owes what. Posters
-and other titles' notices stop nothing, so long as they can be read. **Without the notices, an old copy can't
-be recognized,** so keep them with the ledger.
-
-To move a project, take its lock, and move the whole folder to a name that's free:
-
-```sh
-flock well mv -T well /srv/well
-```
-
-That keeps the folder's group and permissions, if you're in that group. So does `cp -a`, but `cp -r` doesn't,
-and can shut the other members out. Leave no second copy in use, and give out the new path once the move is
-done. A link to the folder works too, so you can leave one at the old path.
-
-If a command's path leads to another folder or to none when its wait for the locks ends, it exits with 3 and
-changes nothing. **A move that's made without the lock may go unnoticed,** and a change can then be lost. A
-shell that's inside the folder moves with it, so there `.` means the old folder and not a copy.
-
-Whoever can enter the folder can read the pledges. Whoever can write to it takes part, and is trusted
-not to replace the ledger by hand.
+## Limits
+- The folder has to be on a local disk. Network disks such as NFS aren't supported, and neither is a folder that a
+  sync service copies. The program doesn't detect them.
+- Whoever can enter the folder can read the pledges. Whoever can write to it takes part, and is trusted not to
+  replace `ledger.json`, which holds the pledges and the seal.
+- Any member's account can pledge under a free name, as a secretary might, and only the ledger shows which one did.
+- Names ignore case and spacing, and `N’Golo` is `n'golo`, as it is with ‘ or ʼ. Other names that only look alike,
+  such as `N´Golo`, or Turkish `IŞIK` and `Işık`, are different members, so one person could pledge under both.
+- A command locks the folder and `ledger.lock` with `flock`, and waits for as long as anyone else holds either.
+  Commands that wait aren't served in order, so a later pledge can overtake a withdrawal.
+- The program replaces or removes any file named `.draft`. At the seal, it replaces any `notice-NAME.txt` of a name
+  with a pledge.
+- Each project needs its own folder. Where there's no ledger, `open` refuses a folder that has anything named
+  `notice-*.txt`, and leaves those as they are. It exits with 3 if it can't list the folder.
+- A command takes 0.1 to 0.3 s with 100,000 pledges in one chain, and the one that seals also waits for the disk
+  once for each notice. `gap` with no name slows down as more people are awaited. It takes about 0.1 s with an
+  ordinary 1,000 pledges, but seconds if they each wait for ten different people who haven't pledged, and 18 s if
+  10,000 each wait for a different one.
 
 ## What's proved
-Each proof is about one run of one command. It starts from the options as they were read, and ends at
-the calls that write a file or print.
+Each proof covers one run of one command, from the options as they were read to the calls that write a file or
+print. The proofs treat an [old spelling](#old-spellings) as a separate member.
 
-A *request* is a `pledge`, `change`, `withdraw` or `fill`, and its *receipt* is what it prints. A group
-*supports itself* if it meets all of its members' conditions. An *old spelling* is a name that an earlier
-version saved with a curly apostrophe. The rules treat it as a separate member. So someone with pledges
-under both spellings can withdraw one and still be bound by the other, and a receipt shows only one.
-
-**From the command to the ledger**
-- A pledge from `pledge` or `change` has the amount and every condition that its options give, and no
-  others. It's unconditional only if it says so. An `--if NAME=AMOUNT` whose amount can't be read never
-  becomes a plain `--if NAME`.
-- The request that's applied is the one that was given, for the account that ran the command. A project
-  starts with the goal that was given, and with no pledges.
-- A withdrawal goes to the old spelling that was typed, if that has a pledge. Otherwise, a request goes to
-  the plain name. The receipt is about the one that was used.
-
-**Who is sealed**
-- Every condition of every sealed pledge is met by the sealed group itself, and that group funds the
-  project. This is also checked each time that the ledger is read.
-- The sealed group includes everyone who is in any group that supports itself, so people who depend
-  only on each other are in. The search for that group always ends.
-- A request or a `goal` that succeeds leaves the project open only if no such group could fund it.
-  Two rules below assume that no hand edit has broken this: `gap` misses no name, and raising or repeating
-  the goal seals nothing.
-- A withdrawal that isn't refused leaves the pledge out of the ledger, or out of its seal if it has one.
-- Until the seal, the ledger accepts a pledge under a free name, and a change or a withdrawal from the
-  account that made the pledge, unless the new pledge names its own member. `pledge` never replaces a
-  different pledge, and `change` never creates one. A name isn't free while its pledge is under an old
-  spelling.
-- A `pledge` with the same account, amount and conditions, in any order or number, is a repeat, and leaves
-  the pledge as it was saved. Until the seal, `change` saves what was typed. After it, either succeeds
-  exactly if it repeats a sealed pledge.
-- A request is never refused for having no pledge, or as sealed without it, while a pledge under any spelling
-  of that name is sealed or could yet be. One that's refused as sealed and binding has such a pledge in the
-  seal. A spelling that it says to withdraw is that name's, and has a pledge that isn't sealed.
-- A request alters nobody else's pledge, nor one that another account made. A refused one alters nothing.
-
-**Figures, `gap` and `fill`**
-- A figure is exact. A pledge of that amount, on the name's present conditions, seals the project with that
-  name in it, and no smaller one does. Working out a figure always ends.
-- A name has a figure whenever some amount would do, unless it's ruled out for an old spelling. Which
-  names are ruled out is only tested. Some amount always does for a newcomer, and it's the same for all.
-- `gap` saves no ledger, and any figure that it prints is right for the ledger that it read. Its list has
-  just the names whose figures need less new money than a newcomer's, the least first and then by name.
-- A `fill` that succeeds leaves this account's pledge sealed, within the limit and on the conditions that
-  it had.
-- Before the seal, `fill` succeeds exactly if the name is free or this account's, has no pledge under an
-  old spelling, and has a figure within the limit. Then it pledges just that figure, and the seal binds no
-  old spelling of that name.
-- After the seal, `fill` succeeds exactly if this account's pledge under the plain name is sealed within
-  the limit.
-
-**Correcting the goal**
-- `goal` gives the project the amount that was given, and leaves the title and every pledge as it read
-  them, with their conditions and accounts. It's too late exactly if the project is sealed with another
-  goal.
-- A new goal binds nobody unless `--seal` was given. Without it, a new goal for an open project is refused
-  exactly if the largest group funds it, and the amount that's given as binding is that group's.
-- Unless it's refused, it seals the largest group exactly if that funds the goal. Raising or repeating the
-  goal seals nothing.
-- It exits with 0 or 4 only if a ledger with that goal was saved or was already there, or for a short call
-  for help (below). Its one line says rightly whether the project is sealed.
-
-**What's saved**
-- Nothing is sealed twice. A command saves the ledger once at most, after taking both locks, and only
-  where it has just found no ledger or has read one that isn't sealed. `open` never saves over a ledger.
-  A ledger that's saved is either a new project or the result of one request or one correction of the goal.
-- A project starts only if the folder was listed after the locks were taken, and had nothing named
-  `notice-*.txt`. `open` is refused for notices only if there are some and there's no ledger, and then it
-  has written neither a ledger nor a notice.
-- Before a command goes by an open ledger, it lists the folder, and checks every `notice-*.txt` for being a
-  notice with that title. It goes on only if none is. Recognizing a notice is only tested.
-- Once it has both locks, a command checks that its path still leads to the folder, and reads or saves the
-  ledger only if so. That it compares the right two folders, and rightly, is only tested.
-- The JSON that's saved stands for exactly that ledger, and a ledger that's read is what its JSON says.
-- Apart from the lock file and a draft, a command writes only the ledger and the notices. Each is synced
-  before it's renamed into place, and a save of the ledger succeeds only once the folder is synced too.
-
-**What people are told**
-- A request exits with 0 or 4 only if it wasn't refused, and its result was saved or was already there.
-  A command that exits with 1 or 2 hasn't saved the ledger.
-- A command line that can't be read, or that asks for help, exits with 2. But a call for help of three words
-  at most, such as `well pledge --help`, may exit with 0, since it's too short to hold a request as well.
-- Notices are written only for a sealed ledger that was just saved or read. Each goes in its member's
-  own file, and ends with what they owe: their amount if they're in the seal, and otherwise nothing.
-  A command that shows a sealed project, or refuses a request to one, has written or checked the notice
-  of everyone with a pledge, or else reports that one is missing.
-- A request that succeeds gets a receipt. `status` and the receipts say rightly whether the project is
-  sealed, and then how much is binding. They call a pledge "sealed" exactly if it's in the seal, and
-  before that, "supported" exactly if it's in some group that supports itself. They say "withdrawn" only
-  of a name with no pledge in the ledger.
+- **Who is sealed.** The sealed group meets every condition of every sealed pledge, and funds the project. It has
+  everyone who could be in, even people who depend only on each other. A change that succeeds leaves the project
+  open only if no group could fund it, and a sealed ledger is never saved over.
+- **Pledges.** A pledge has the amount and conditions that were given. Nobody's command alters another name's
+  pledge, or another account's. Until the seal, a pledge under a free name is accepted, and so is a change or a
+  withdrawal from the account that made it, unless the new pledge waits for its own member. `pledge` never replaces
+  a different pledge, and `change` never creates one.
+- **Withdrawals.** One that succeeds leaves the pledge out of the ledger, or out of its seal. Nobody is refused as
+  having no pledge, or as sealed without it, while a pledge under any spelling of their name can bind them.
+- **Figures.** A figure would seal the project, and a cent less wouldn't. `gap` misses no figure that needs less new
+  money than a newcomer's, unless the ledger was edited by hand. A `fill` that succeeds leaves the pledge sealed,
+  within its limit and on the conditions that it had.
+- **The goal.** Correcting it alters no pledge, and a new goal binds nobody unless `--seal` was given.
+- **Saving.** A command saves the ledger once at most, after taking both locks, and syncs it before reporting
+  success. One that exits with 1 or 2 hasn't saved it. `open` never saves over a ledger.
+- **What people are told.** A pledge is shown as "sealed" or "supported" exactly if it is. Notices are written only
+  after the seal, and each ends with what its member owes. A command that shows a sealed project has written or
+  checked every notice, or else reports that one is missing.
 
 ## What's only tested
-- That the locks are held to the end and keep commands apart, and that what was reported survives kills,
-  power cuts and disk errors. So "a successful withdrawal is never counted" is proved of one command, and
-  tested across several: on a simulated machine, and with real processes that race and are killed.
-  So are "`fill` seals the project or changes nothing", "correcting the goal loses no pledge" and "every
-  later command goes by a corrected goal".
-- That a command exits with 3, and says why, if its folder has moved or its ledger is older than the notices,
-  and that links, posters and other titles' notices stop nothing.
-- That an option other than `--if` is a mistake if it's given twice.
-- That `gap` lets go of the locks before it works out the figures.
-- That a command works at all when the disk does. The proofs would let it fail with exit code 3. They would
-  also let `open`, `status` and `gap` exit with 0 having done nothing, so it's only tested that an `open`
-  that succeeds has started the project.
-- Turning the typed words into options, names and amounts, and writing an amount in digits. So it's only
-  tested that the apostrophes make one member, with every Unicode character and with drawn spellings.
-- That a ledger which an earlier version saved still opens, and telling which names are old spellings.
-- That a name is ruled out of having a figure only if it's an old spelling, or has its pledge only under one.
-- The rest of the wording: the list of a pledge's conditions, what a pledge is waiting for, the total of
-  an open project, the goal in the first line, a notice's date and totals, and the message of a refusal.
-  Drawn runs of commands compare the output and the notices with a plain model that tries every possible
-  group.
-- That the search is quick. A command takes 0.1 to 0.3 s with 100,000 pledges in one chain. The one that
-  seals also waits for the disk once for each notice.
-- That `gap` is quick. It takes about 0.1 s with 1,000 pledges. It makes a search for each name from which
-  someone wants more than it has pledged, so 10,000 pledges that each wait for a different cousin take
-  18 s. `gap NAME` and `fill` work out just one figure.
-- Several Linux accounts are only simulated.
+- The locks keep commands apart, and what was reported survives kills, power cuts and disk errors. So "a successful
+  withdrawal is never counted" is proved of one command, and only tested across several, as are the rules on `fill`
+  and `goal`. The tests use a simulated machine, and real processes that race and are killed.
+- A command works at all when the disk does. The proofs would let it exit with 3, and would let `open`, `status` and
+  `gap` exit with 0 having done nothing.
+- A moved folder and an old copy of the ledger are recognized. It's only proved that the checks are made.
+- Typed words become the right options, names and amounts, and amounts are shown in the right digits.
+- Ledgers from earlier versions still open. The right names are taken for old spellings, and only the right ones
+  are denied a figure because of one.
+- The rest of the wording is right, such as the messages, the total of an open project and a notice's date. Drawn
+  runs of commands are compared with a plain model that tries every possible group.
+- Commands are quick, and `gap` holds nobody up while it works.
+- Several Linux accounts can share a folder. They're only simulated.
+
+## Rare matters
+### Moving a project
+Take its lock, and move the whole folder to a name that's free, as in `flock well mv -T well /srv/well`. That keeps
+the folder's group and permissions, if you're in that group. So does `cp -a`, but `cp -r` doesn't, and can shut the
+other members out. Leave no second copy in use, and then give out the new path, or leave a link at the old one.
+
+A command that was waiting exits with 3, and changes nothing, if its path no longer leads to the same folder. **A move
+that's made without the lock may go unnoticed,** and a change can then be lost. A shell that's inside the folder moves
+with it, so there `.` means the old folder and not a copy.
+
+### Putting back a backup
+A copy of the ledger from before the seal doesn't reopen the project. Every command exits with 3, and names a notice
+which says that the project was funded. Put back the sealed ledger to go on. If that's lost, the notices still say
+who owes what. Posters and other titles' notices stop nothing, so long as they can be read. **Without the notices, an
+old copy can't be recognized,** so keep them with the ledger.
+
+### Old spellings
+If `status` shows a name with a curly apostrophe, an earlier version saved it. To change that pledge, withdraw it,
+typed with that very apostrophe, and pledge again. A condition that names the curly spelling isn't met by the new
+pledge, so its owner has to state it again. If `status` shows both spellings, they count as two pledges. A command
+shows only the one that it was about, so their member can withdraw one and still be bound by the other.
+
+## Working on the code
+NOTES.md has the rules that must always hold, and the finer ones. Start reading at src/main.stet, which hands each
+command to src/shared_folder.stet for the files and locks, and from there to src/ledger.stet for the rules.
+Tests of whole commands are in src/scenarios/, by subject, and the scripts in test/ try the built program. To check a
+change, run `stet prove --thorough` and `stet test --thorough --scripts`.
