@@ -165,6 +165,8 @@ pub fn Ledger.apply(edit self, name: Name, request: Request, now: Moment) {
 // refuse it.
 fn Ledger.decide_before_seal(self, name: Name, request: Request) -> Pledge? {
   current = @pledges.get(name)
+
+  // If a pledge has both this fault and the next, `change` reports this one, and `pledge` the next.
   if request is :change(pledge) and pledge.names(name) { fail Refusal.depends_on_self(name) }
 
   // A pledge under an old spelling mustn't be doubled, or taken for no pledge. It stops `fill` even

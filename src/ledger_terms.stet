@@ -69,7 +69,7 @@ spec fn Ledger.bears_out(self, reason: Refusal) -> Bool {
   }
 }
 
-// The request has taken effect, in a ledger that `was` as it's given.
+// The request has taken effect. `was` is the ledger before it.
 spec fn Ledger.has_carried_out(self, name: Name, request: Request, was: Ledger) -> Bool {
   match request {
     // A repeat leaves the pledge as it was saved, but until the seal, `change` saves what was
